@@ -1,0 +1,141 @@
+// Rectangles, and the search for room between them. All lengths are in millimetres.
+
+// This is a thousand kilometres. It's only here to keep the arithmetic from overflowing.
+pub const max_millimetres = 1_000_000_000
+
+pub type Distance = Int where 0 <= it <= max_millimetres
+pub type Length = Int where 1 <= it <= max_millimetres
+
+pub data Extent { width: Length, height: Length }
+
+// A rectangle includes its left and bottom edges but not the other two, so rectangles that only
+// touch don't overlap.
+pub data Rect { left: Distance, bottom: Distance, right: Distance, top: Distance }
+  where left < right and bottom < top
+
+// Returns none if the edges enclose nothing, or are out of range.
+pub fn Rect.between(left: Int, bottom: Int, right: Int, top: Int) -> Rect? {
+  if 0 <= left < right <= max_millimetres and 0 <= bottom < top <= max_millimetres {
+    Rect { left, bottom, right, top }
+  } else {
+    none
+  }
+}
+
+pub fn Rect.extent(self) -> Extent { Extent { width: @right - @left, height: @top - @bottom } }
+
+pub fn Rect.overlaps(self, other: Rect) -> Bool {
+  @left < other.right and other.left < @right and @bottom < other.top and other.bottom < @top
+}
+
+pub fn Rect.contains(self, inner: Rect) -> Bool {
+  @left <= inner.left and inner.right <= @right and @bottom <= inner.bottom and inner.top <= @top
+}
+
+pub fn Rect.has_room_for(self, extent: Extent) -> Bool {
+  @right - @left >= extent.width and @top - @bottom >= extent.height
+}
+
+// Whether `rect` lies within `bounds` and touches no obstacle, other than along an edge.
+pub spec fn is_clear(rect: Rect, bounds: Rect, obstacles: [Rect]) -> Bool {
+  bounds.contains(rect) and every obstacle in obstacles { not rect.overlaps(obstacle) }
+}
+
+pub spec fn is_within_any(areas: [Rect], rect: Rect) -> Bool {
+  any area in areas { area.contains(rect) }
+}
+
+// Returns areas that together cover every clear place for a rectangle of this extent, and nothing
+// else. They may overlap.
+pub fn clear_areas(bounds: Rect, obstacles: [Rect], extent: Extent) -> List<Rect> {
+  claim every area in result {
+    area.has_room_for(extent) and is_clear(area, bounds, obstacles)
+  }
+
+  claim every rect: Rect {
+    if rect.extent() == extent and is_clear(rect, bounds, obstacles) { is_within_any(result, rect) }
+  }
+
+  var areas: List<Rect> = if bounds.has_room_for(extent) { [bounds] } else { [] }
+  for done, obstacle in obstacles {
+    invariant every area in areas {
+      area.has_room_for(extent) and is_clear(area, bounds, obstacles[..done])
+    }
+
+    invariant every rect: Rect {
+      if rect.extent() == extent and is_clear(rect, bounds, obstacles[..done]) {
+        is_within_any(areas, rect)
+      }
+    }
+
+    areas = avoid(areas, obstacle, extent)
+  }
+
+  areas
+}
+
+// Replaces each area that the obstacle reaches into with the parts of it that still have room.
+fn avoid(areas: [Rect], obstacle: Rect, extent: Extent) -> List<Rect> {
+  claim every part in result {
+    part.has_room_for(extent) and not part.overlaps(obstacle) and is_within_any(areas, part)
+  }
+
+  claim every rect: Rect {
+    if rect.extent() == extent and not rect.overlaps(obstacle) and is_within_any(areas, rect) {
+      is_within_any(result, rect)
+    }
+  }
+
+  var parts = List<Rect>()
+  for done, area in areas {
+    invariant every part in parts {
+      part.has_room_for(extent) and not part.overlaps(obstacle) and is_within_any(areas, part)
+    }
+
+    invariant every rect: Rect {
+      if rect.extent() == extent
+          and not rect.overlaps(obstacle)
+          and is_within_any(areas[..done], rect) {
+        is_within_any(parts, rect)
+      }
+    }
+
+    if area.overlaps(obstacle) {
+      parts.append(parts_around(area, obstacle, extent))
+    } else if area.has_room_for(extent) {
+      parts.push(area)
+    }
+  }
+
+  parts
+}
+
+// Returns the parts of `area` to the left of the obstacle, to its right, below it and above it.
+fn parts_around(area: Rect, obstacle: Rect, extent: Extent) -> List<Rect> {
+  require area.overlaps(obstacle)
+  claim every part in result {
+    part.has_room_for(extent) and not part.overlaps(obstacle) and area.contains(part)
+  }
+
+  claim every rect: Rect {
+    if rect.extent() == extent and not rect.overlaps(obstacle) and area.contains(rect) {
+      is_within_any(result, rect)
+    }
+  }
+
+  // The parts below and above are too narrow to hold a rectangle that's wholly to one side of the
+  // obstacle. So no position belongs to two parts, which keeps the areas from multiplying.
+  left = max(area.left, obstacle.left - extent.width + 1)
+  right = min(area.right, obstacle.right + extent.width - 1)
+
+  var parts = List<Rect>()
+  add_if_roomy(edit parts, Rect.between(area.left, area.bottom, obstacle.left, area.top), extent)
+  add_if_roomy(edit parts, Rect.between(obstacle.right, area.bottom, area.right, area.top), extent)
+  add_if_roomy(edit parts, Rect.between(left, area.bottom, right, obstacle.bottom), extent)
+  add_if_roomy(edit parts, Rect.between(left, obstacle.top, right, area.top), extent)
+  parts
+}
+
+fn add_if_roomy(edit parts: List<Rect>, candidate: Rect?, extent: Extent) {
+  if candidate is some(part) and part.has_room_for(extent) { parts.push(part) }
+}
