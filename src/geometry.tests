@@ -1,6 +1,4 @@
-fn rect(left: Int, bottom: Int, right: Int, top: Int) -> Rect {
-  Rect.between(left, bottom, right, top) else panic("that's an empty rectangle")
-}
+import ./fixtures { rect }
 
 test "rectangles that only touch don't overlap" {
   expect not rect(0, 0, 5, 5).overlaps(each(rect(5, 0, 9, 5), rect(0, 5, 5, 9), rect(5, 5, 9, 9)))

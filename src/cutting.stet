@@ -1,0 +1,132 @@
+// Where a panel can be cut. Each function takes a stack of slabs, which is one slab or the two of a
+// pair, and looks for a place that's good in all of them.
+import ./geometry { Rect, clear_areas, is_within_any, max_millimetres }
+import ./order { Lay, Order, allows }
+import ./stock { Slab }
+
+spec fn is_inside_trim(rect: Rect, slab: Slab) -> Bool {
+  slab.trim <= rect.left
+    and rect.right <= slab.length - slab.trim
+    and slab.trim <= rect.bottom
+    and rect.top <= slab.height - slab.trim
+}
+
+// The rule for cutting `panel` from one slab.
+pub spec fn can_cut(slab: Slab, order: Order, lay: Lay, panel: Rect) -> Bool {
+  panel.extent() == order.extent(lay)
+    and allows(order.direction, slab.veins, lay)
+    and is_inside_trim(panel, slab)
+    and every flaw in slab.flaws { not panel.overlaps(flaw) }
+}
+
+pub spec fn can_cut_all(stack: [Slab], order: Order, lay: Lay, panel: Rect) -> Bool {
+  every slab in stack { can_cut(slab, order, lay, panel) }
+}
+
+pub data Cut { lay: Lay, panel: Rect }
+
+// Proposes a place for the panel. It's the one that's furthest left, and then lowest, so that the
+// offcut tends to stay in one piece.
+pub fn propose_cut(stack: [Slab], order: Order) -> Cut? {
+  require not stack.is_empty()
+  claim if result is some(cut) { can_cut_all(stack, order, cut.lay, cut.panel) }
+  claim if result is none {
+    every lay: Lay {
+      every panel: Rect { not can_cut_all(stack, order, lay, panel) }
+    }
+  }
+
+  cut_with_lay(stack, order, :flat) else cut_with_lay(stack, order, :upright)
+}
+
+fn cut_with_lay(stack: [Slab], order: Order, lay: Lay) -> Cut? {
+  require not stack.is_empty()
+  claim if result is some(cut) { can_cut_all(stack, order, cut.lay, cut.panel) }
+  claim if result is none {
+    every panel: Rect { not can_cut_all(stack, order, lay, panel) }
+  }
+
+  areas = usable_areas(stack, order, lay)
+  area = try areas.min_by(each_area => (each_area.left, each_area.bottom))
+  extent = order.extent(lay)
+  panel = Rect { ..area, right: area.left + extent.width, top: area.bottom + extent.height }
+  Cut { lay, panel }
+}
+
+// Returns areas that cover all the stone that the panel could be cut from, and no other stone.
+pub fn usable_areas(stack: [Slab], order: Order, lay: Lay) -> List<Rect> {
+  require not stack.is_empty()
+  claim every area in result { area.has_room_for(order.extent(lay)) }
+  claim every panel: Rect {
+    if panel.extent() == order.extent(lay) {
+      is_within_any(result, panel) == can_cut_all(stack, order, lay, panel)
+    }
+  }
+
+  if not stack.all(slab => allows(order.direction, slab.veins, lay)) { return [] }
+  bounds = shared_bounds(stack) else return []
+  clear_areas(bounds, all_flaws(stack), order.extent(lay))
+}
+
+// Returns the stone that's left in every slab after trimming.
+fn shared_bounds(stack: [Slab]) -> Rect? {
+  require not stack.is_empty()
+  claim every rect: Rect {
+    (result is some(bounds) and bounds.contains(rect))
+      == every slab in stack { is_inside_trim(rect, slab) }
+  }
+
+  var margin = 0, right = max_millimetres, top = max_millimetres
+  for done, slab in stack {
+    invariant every rect: Rect {
+      (margin <= min(rect.left, rect.bottom) and rect.right <= right and rect.top <= top)
+        == every earlier in stack[..done] { is_inside_trim(rect, earlier) }
+    }
+
+    margin = max(margin, slab.trim)
+    right = min(right, slab.length - slab.trim)
+    top = min(top, slab.height - slab.trim)
+  }
+
+  Rect.between(margin, margin, right, top)
+}
+
+fn all_flaws(stack: [Slab]) -> List<Rect> { stack.flat_map(slab => slab.flaws) }
+
+spec fn covers(rect: Rect, x: Int, y: Int) -> Bool {
+  rect.left <= x < rect.right and rect.bottom <= y < rect.top
+}
+
+// The harm that must never happen, in words that share nothing with `can_cut`: no square millimetre
+// of a proposed panel is flawed, trimmed away or off the slab.
+pub proof fn every_millimetre_is_sound(stack: [Slab], order: Order, slab: Slab, x: Int, y: Int) {
+  require stack.has(slab)
+  claim if propose_cut(stack, order) is some(cut) and covers(cut.panel, x, y) {
+    min(min(x, slab.length - 1 - x), min(y, slab.height - 1 - y)) >= slab.trim
+      and every flaw in slab.flaws { not covers(flaw, x, y) }
+  }
+}
+
+// Whether the panel measures `along` in the direction of the slab's veins, and `across` the other
+// way.
+spec fn follows_veins(panel: Rect, slab: Slab, along: Int, across: Int) -> Bool {
+  sides = (panel.right - panel.left, panel.top - panel.bottom)
+  match slab.veins {
+    :horizontal => sides == (along, across)
+    :vertical => sides == (across, along)
+    :diagonal | :undirected => false
+  }
+}
+
+// Nor does the customer get another size, or veins that run the wrong way.
+pub proof fn the_panel_is_as_ordered(stack: [Slab], order: Order, slab: Slab) {
+  require stack.has(slab)
+  claim if propose_cut(stack, order) is some(cut) {
+    sides = (cut.panel.right - cut.panel.left, cut.panel.top - cut.panel.bottom)
+    match order.direction {
+      :lengthwise => follows_veins(cut.panel, slab, order.length, order.width)
+      :crosswise => follows_veins(cut.panel, slab, order.width, order.length)
+      :either => sides == (order.length, order.width) or sides == (order.width, order.length)
+    }
+  }
+}

@@ -1,0 +1,17 @@
+// Values that several modules' tests build.
+import ./geometry { Length, Rect }
+import ./order { Direction, Order }
+import ./stock { Slab, SlabNumber }
+
+pub fn rect(left: Int, bottom: Int, right: Int, top: Int) -> Rect {
+  Rect.between(left, bottom, right, top) else panic("that's an empty rectangle")
+}
+
+// A slab of 3000 by 1800 with horizontal veins, which is 2900 by 1700 once it's trimmed.
+pub fn slab_with(flaws: [Rect], number: SlabNumber = 1) -> Slab {
+  Slab { number, length: 3000, height: 1800, veins: :horizontal, trim: 50, flaws }
+}
+
+pub fn one_panel(length: Length, width: Length, direction: Direction = :lengthwise) -> Order {
+  Order { length, width, direction, is_mirrored: false }
+}

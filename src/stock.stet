@@ -1,0 +1,31 @@
+// The slabs that a quarry has, and the blocks that they were sawn from.
+//
+// Every position is measured from the bottom left corner of the block, as seen from the front,
+// which is the side where the sawing began. So equal rectangles are at the same place in the stone.
+import ./geometry { Distance, Length, Rect }
+
+// How the veins run across a slab that's standing on its bottom edge.
+pub type Veins = horizontal | vertical | diagonal | undirected
+
+// A slab's place in the sawing order.
+pub type SlabNumber = Int where it >= 0
+
+pub data Slab {
+  number: SlabNumber,
+  length: Length,
+  height: Length,
+  veins: Veins,
+  trim: Distance,  // how much comes off each of the four edges
+  flaws: List<Rect>,
+}
+
+pub fn Slab.outline(self) -> Rect { Rect { left: 0, bottom: 0, right: @length, top: @height } }
+
+// Returns what's left after trimming, if anything is.
+pub fn Slab.trimmed(self) -> Rect? { Rect.between(@trim, @trim, @length - @trim, @height - @trim) }
+
+// The slabs are in sawing order. Those that have been sold leave gaps in the numbers.
+pub data Block { name: Text, stone: Text, slabs: List<Slab> }
+  where every later in 0..slabs.size {
+    every earlier in 0..later { slabs[earlier].number < slabs[later].number }
+  }
