@@ -1,7 +1,7 @@
 // Values that several modules' tests build.
 import ./geometry { Length, Rect }
 import ./order { Direction, Order }
-import ./stock { Slab, SlabNumber }
+import ./stock { Block, Slab, SlabNumber }
 
 pub fn rect(left: Int, bottom: Int, right: Int, top: Int) -> Rect {
   Rect.between(left, bottom, right, top) else panic("that's an empty rectangle")
@@ -15,3 +15,9 @@ pub fn slab_with(flaws: [Rect], number: SlabNumber = 1) -> Slab {
 pub fn one_panel(length: Length, width: Length, direction: Direction = :lengthwise) -> Order {
   Order { length, width, direction, is_mirrored: false }
 }
+
+pub fn mirrored_pair(length: Length, width: Length) -> Order {
+  Order { length, width, direction: :lengthwise, is_mirrored: true }
+}
+
+pub fn block_of(slabs: [Slab]) -> Block { Block { name: "A", stone: "Carrara", slabs } }
