@@ -1,0 +1,120 @@
+// Reads the stock from CSV, with a row for each slab. README.md describes the columns.
+//
+// A guess here could sell flawed stone, so one mistake refuses the whole file.
+import csv
+import ./geometry { Distance, Rect, max_millimetres }
+import ./stock { Block, Slab, SlabNumber, Veins }
+
+const required_columns: List<Text> = ["block", "slab", "length", "height", "veins", "trim", "flaws"]
+const optional_columns: List<Text> = ["stone"]
+
+pub data Mistake { line: Size, message: Text }
+
+// A block whose rows are still being read. They may come in any order.
+data PartialBlock { stone: Text, slabs: Map<SlabNumber, Slab> = Map() }
+
+// Returns the blocks in the order that they first appear.
+pub fn parse(text: Str) -> List<Block> {
+  read_blocks(text) catch csv.ParseError(problem) {
+    fail Mistake { line: problem.line, message: "{problem.kind.message()}" }
+  }
+}
+
+fn read_blocks(text: Str) -> List<Block> {
+  // Only the header shows the separator, since a list of flaws has semicolons of its own.
+  (header, _) = text.trim_start().cut('\n')
+  var reader = csv.named_reader(text, csv.guess_separator(header))
+  reader.rename_columns(name => name.trim().lower_ascii())
+  check_columns(reader)
+
+  var partials = Map<Text, PartialBlock>()
+  while reader.next() {
+    if not reader.row.all(content => content.is_blank()) { add_row(edit partials, reader) }
+  }
+
+  partials.map((name, partial) => Block {
+    name,
+    stone: partial.stone,
+    slabs: partial.slabs.values().sorted_by(slab => slab.number),
+  })
+}
+
+// An unknown column is refused too, since it might hold more flaws.
+fn check_columns(reader: csv.Reader) {
+  for name in required_columns {
+    if not reader.names.has(name) { fail mistake(reader, "the column \"{name}\" is missing") }
+  }
+
+  known = required_columns + optional_columns
+  for name in reader.names {
+    if not known.has(name) {
+      fail mistake(reader, "the column \"{name}\" isn't one of {known.join(", ")}")
+    }
+  }
+}
+
+fn add_row(edit partials: Map<Text, PartialBlock>, reader: csv.Reader) {
+  name = cell(reader, "block")
+  if name.is_empty() { fail mistake(reader, "the block has no name") }
+  stone = cell(reader, "stone")
+  slab = read_slab(reader)
+
+  edit partial = partials.get_or_insert(name, PartialBlock { stone })
+  if partial.stone != stone {
+    fail mistake(reader, "block {name} is \"{stone}\" here, but was \"{partial.stone}\" above")
+  }
+
+  if partial.slabs.has(slab.number) {
+    fail mistake(reader, "block {name} already has a slab {slab.number}")
+  }
+
+  partial.slabs[slab.number] = slab
+}
+
+fn read_slab(reader: csv.Reader) -> Slab {
+  number = cell(reader, "slab").parse_digits(10)
+    else fail mistake(reader, "slab has to be a whole number, for its place in the sawing order")
+  veins = Veins.from_name(cell(reader, "veins").lower_ascii())
+    else fail mistake(reader, "veins has to be horizontal, vertical, diagonal or undirected")
+  length = millimetres(reader, "length", least: 1)
+  height = millimetres(reader, "height", least: 1)
+  trim = millimetres(reader, "trim", least: 0)
+
+  var slab = Slab { number, length, height, veins, trim, flaws: [] }
+  for entry in cell(reader, "flaws").split(';') {
+    if not entry.is_blank() {
+      slab.flaws.push(read_flaw(reader, entry.trim(), slab.outline()))
+    }
+  }
+
+  slab
+}
+
+fn read_flaw(reader: csv.Reader, entry: Str, outline: Rect) -> Rect {
+  [some(left), some(bottom), some(length), some(height)] = entry.words().map(distance)
+    else fail mistake(
+      reader,
+      "the flaw \"{entry}\" isn't four whole numbers: left bottom length height",
+    )
+
+  if length == 0 or height == 0 {
+    fail mistake(reader, "the flaw \"{entry}\" has to be at least 1 mm each way")
+  }
+
+  flaw = Rect.between(left, bottom, left + length, bottom + height)
+  if flaw is some(marked) and outline.contains(marked) { return marked }
+  fail mistake(reader, "the flaw \"{entry}\" reaches outside its slab")
+}
+
+fn millimetres(reader: csv.Reader, column: Str, least: Distance) -> Distance {
+  if distance(cell(reader, column)) is some(number) and number >= least { return number }
+  range = "{least} to {max_millimetres.with_commas()}"
+  fail mistake(reader, "{column} has to be a whole number of millimetres, from {range}")
+}
+
+fn distance(digits: Str) -> Distance? { Distance.of(try digits.parse_digits(10)) }
+
+// An optional column that's left out reads as blank.
+fn cell(reader: csv.Reader, column: Str) -> Text { (reader.get(column) else "").trim() }
+
+fn mistake(reader: csv.Reader, message: Str) -> Mistake { Mistake { line: reader.line, message } }

@@ -1,0 +1,84 @@
+import ./fixtures { rect, slab_with }
+
+const header = "block,slab,length,height,veins,trim,flaws\n"
+
+fn complaint(text: Str) -> Text {
+  _ = parse(text) catch e { return "{e.line}: {e.message}" }
+  "none"
+}
+
+test "a row becomes a slab" {
+  blocks = parse(header + "A,7,3000,1800,horizontal,50,100 200 30 40; 2990 0 10 1800\n")
+  slab = slab_with([rect(100, 200, 130, 240), rect(2990, 0, 3000, 1800)], 7)
+  expect blocks == [Block { name: "A", stone: "", slabs: [slab] }]
+}
+
+test "rows are gathered by block, and put in sawing order" {
+  rows = ["B,10", "A,2", "B,9", "b,11", "A,1"].map(start => "{start},9,9,vertical,0,\n")
+  numbers = parse(header + rows.join(""))
+    .map(block => { "{block.name}{block.slabs.map(slab => slab.number)}" })
+  expect numbers == ["B[9, 10]", "A[1, 2]", "b[11]"]
+}
+
+test "a spreadsheet's habits are accepted" {
+  text = "\u{feff}Flaws; Stone;Block;Slab;Length;Height;Veins;Trim\r\n"
+    + "\"1 2 3 4;5 6 7 8;\";Carrara; A ;1;3000;1800;Horizontal;50\r\n;;;;;;;\r\n"
+  slab = slab_with([rect(1, 2, 4, 6), rect(5, 6, 12, 14)])
+  expect parse(text) == [Block { name: "A", stone: "Carrara", slabs: [slab] }]
+}
+
+test "a file may have no slabs, but needs its columns" {
+  expect parse(header).is_empty()
+  expect complaint("") == `1: the column "block" is missing`
+  expect complaint(header.replace("flaws", "flaw")) == `1: the column "flaws" is missing`
+  expect complaint("cracks," + header).starts_with(`1: the column "cracks" isn't one of block, `)
+}
+
+test "a flaw that can't be read is never skipped" {
+  flaw = each("1 2 3", "1 2 3 4 5 6 7 8", "1 2 3 4.5", "-1 2 3 4", "crack", "1 2 3 99999999999")
+  expect complaint(header + "A,1,100,50,vertical,0,1 1 1 1; {flaw}")
+    == "2: the flaw \"{flaw}\" isn't four whole numbers: left bottom length height"
+}
+
+test "a flaw has an area, and lies on its slab" {
+  row = header + "A,1,100,50,vertical,0,"
+  expect complaint(row + each("5 5 0 9", "5 5 9 0")).ends_with("has to be at least 1 mm each way")
+  expect complaint(row + each("91 0 10 1", "0 41 1 10", "1000000000 0 1000000000 1"))
+    .ends_with("reaches outside its slab")
+}
+
+test "a bad cell is reported with its line" {
+  (row, start) = each(
+    (",2,9,9,vertical,0,", "the block has no name"),
+    ("A,2b,9,9,vertical,0,", "slab has to be a whole number"),
+    ("A,1,9,9,vertical,0,", "block A already has a slab 1"),
+    ("A,2,0,9,vertical,0,", "length has to be a whole number of millimetres, from 1 to"),
+    ("A,2,9,1.8,vertical,0,", "height has to be"),
+    ("A,2,9,9,vertical,,", "trim has to be a whole number of millimetres, from 0 to"),
+    ("A,2,9,9,sideways,0,", "veins has to be"),
+  )
+  expect complaint(header + "A,1,9,9,vertical,0,\n" + row).starts_with("3: {start}")
+}
+
+test "a row with a cell too few or too many is refused" {
+  row = each("A,1,9,9,vertical,0", "A,1,9,9,vertical,0,1 1 1 1,2 2 2 2")
+  expect parse(header + row) fails Mistake { line: 2, .. }
+}
+
+test "two stones can't share a block's name" {
+  text = "stone," + header + "Carrara,A,1,9,9,vertical,0,\nNero,A,2,9,9,vertical,0,\n"
+  expect complaint(text) == `3: block A is "Nero" here, but was "Carrara" above`
+}
+
+test "any flaws that are written are read back" (flaws: List<Rect>) {
+  entries = flaws.map(flaw => {
+    "{flaw.left} {flaw.bottom} {flaw.extent().width} {flaw.extent().height}"
+  })
+
+  row = "A,1,{max_millimetres},{max_millimetres},diagonal,0,{entries.join(";")}"
+  expect parse(header + row)[0].slabs[0].flaws == flaws
+}
+
+test "no text makes it panic" (text: Text) {
+  _ = complaint(each("", header, header + "A,1,9,9,vertical,0,") + text)
+}
