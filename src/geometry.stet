@@ -36,6 +36,15 @@ pub fn Rect.has_room_for(self, extent: Extent) -> Bool {
   @right - @left >= extent.width and @top - @bottom >= extent.height
 }
 
+// Returns this rectangle as it's seen from the other side of a sheet that's `span` wide.
+pub fn Rect.mirrored(self, span: Length) -> Rect {
+  require @right <= span
+  claim result.extent() == @extent() and result.bottom == @bottom
+  claim span - result.right == @left
+
+  Rect { ..self, left: span - @right, right: span - @left }
+}
+
 // Whether `rect` lies within `bounds` and touches no obstacle, other than along an edge.
 pub spec fn is_clear(rect: Rect, bounds: Rect, obstacles: [Rect]) -> Bool {
   bounds.contains(rect) and every obstacle in obstacles { not rect.overlaps(obstacle) }

@@ -7,6 +7,8 @@ import ./geometry { Distance, Length, Rect }
 // How the veins run across a slab that's standing on its bottom edge.
 pub type Veins = horizontal | vertical | diagonal | undirected
 
+pub type Face = front | back
+
 // A slab's place in the sawing order.
 pub type SlabNumber = Int where it >= 0
 
@@ -15,8 +17,9 @@ pub data Slab {
   length: Length,
   height: Length,
   veins: Veins,
-  trim: Distance,  // how much comes off each of the four edges
-  flaws: List<Rect>,
+  trim: Distance,     // how much comes off each of the four edges
+  flaws: List<Rect>,  // as seen from the front, whichever face they were measured on
+  measured_on: Face = :front,
 }
 
 pub fn Slab.outline(self) -> Rect { Rect { left: 0, bottom: 0, right: @length, top: @height } }

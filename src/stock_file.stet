@@ -3,10 +3,10 @@
 // A guess here could sell flawed stone, so one mistake refuses the whole file.
 import csv
 import ./geometry { Distance, Rect, max_millimetres }
-import ./stock { Block, Slab, SlabNumber, Veins }
+import ./stock { Block, Face, Slab, SlabNumber, Veins }
 
 const required_columns: List<Text> = ["block", "slab", "length", "height", "veins", "trim", "flaws"]
-const optional_columns: List<Text> = ["stone"]
+const optional_columns: List<Text> = ["stone", "face"]
 
 pub data Mistake { line: Size, message: Text }
 
@@ -80,14 +80,20 @@ fn read_slab(reader: csv.Reader) -> Slab {
   height = millimetres(reader, "height", least: 1)
   trim = millimetres(reader, "trim", least: 0)
 
-  var slab = Slab { number, length, height, veins, trim, flaws: [] }
+  var slab = Slab { number, length, height, veins, trim, flaws: [], measured_on: read_face(reader) }
   for entry in cell(reader, "flaws").split(';') {
-    if not entry.is_blank() {
-      slab.flaws.push(read_flaw(reader, entry.trim(), slab.outline()))
-    }
+    if entry.is_blank() { continue }
+    flaw = read_flaw(reader, entry.trim(), slab.outline())
+    slab.flaws.push(if slab.measured_on is :back { flaw.mirrored(length) } else { flaw })
   }
 
   slab
+}
+
+fn read_face(reader: csv.Reader) -> Face {
+  name = cell(reader, "face").lower_ascii()
+  if name.is_empty() { return :front }
+  Face.from_name(name) else fail mistake(reader, "face has to be front or back")
 }
 
 fn read_flaw(reader: csv.Reader, entry: Str, outline: Rect) -> Rect {

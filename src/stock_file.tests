@@ -27,6 +27,14 @@ test "a spreadsheet's habits are accepted" {
   expect parse(text) == [Block { name: "A", stone: "Carrara", slabs: [slab] }]
 }
 
+test "a flaw that was measured on the back is moved to its place in the stone" {
+  rows = ["back,A,1", "front,A,2", ",A,3"].map(start => "{start},100,50,vertical,0,10 5 20 1\n")
+  flaws = parse("face," + header + rows.join(""))[0].slabs.map(slab => slab.flaws[0])
+  expect flaws == [rect(70, 5, 90, 6), rect(10, 5, 30, 6), rect(10, 5, 30, 6)]
+  expect complaint("face," + header + "rear,A,1,9,9,vertical,0,")
+    == "2: face has to be front or back"
+}
+
 test "a file may have no slabs, but needs its columns" {
   expect parse(header).is_empty()
   expect complaint("") == `1: the column "block" is missing`
