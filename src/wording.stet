@@ -1,0 +1,25 @@
+// How orders, blocks and cuts are put into words.
+import ./order { Order }
+import ./search { Stack }
+import ./stock { Block }
+
+pub fn order_summary(order: Order) -> Text {
+  panels = if order.is_mirrored { "Two mirrored panels" } else { "One panel" }
+  veins = match order.direction {
+    :lengthwise => "veins along the {order.length} mm side"
+    :crosswise => "veins along the {order.width} mm side"
+    :either => "veins any way"
+  }
+
+  "{panels} of {order.length} × {order.width} mm, {veins}"
+}
+
+// Such as "4" for a slab, or "4+5" for a pair.
+pub fn stack_numbers(stack: Stack, block: Block) -> Text {
+  stack.slabs(block).map(slab => "{slab.number}").join("+")
+}
+
+pub fn largest_size(block: Block) -> Text {
+  slab = block.slabs.max_by(each_slab => each_slab.length * each_slab.height) else return ""
+  "{slab.length} × {slab.height}"
+}
