@@ -1,0 +1,57 @@
+import ./fixtures { block_of, one_panel, rect, slab_with }
+import ./order { Order }
+import ./survey { survey }
+
+fn lines_of(slab: Slab, order: Order?, scale: Scale, face: Face) -> List<Text> {
+  outcome = survey(block_of([slab]), order)[0].outcome
+  draw(slab, outcome, scale, face).text().lines().map(line => "{line}")
+}
+
+fn cracked_slab() -> Slab { slab_with([rect(2200, 800, 2201, 1800)]) }
+
+test "a slab is drawn with its trim, flaw, usable stone and panel" {
+  expect lines_of(cracked_slab(), one_panel(1200, 600), 200, :front) == [
+    "░░░░░░░░░░░░░░░░░",
+    "░···········╳ ~~░",
+    "░···········╳   ░",
+    "░···········╳~~ ░",
+    "░═══════········░",
+    "░═══════········░",
+    "░░░░░░░░░░░░░░░░░",
+  ]
+}
+
+test "the back is the mirror image of the front" {
+  front = lines_of(cracked_slab(), one_panel(1200, 600), 70, :front)
+  back = lines_of(cracked_slab(), one_panel(1200, 600), 70, :back)
+  expect back.map(line => line.char_list()) == front.map(line => line.char_list().reversed())
+}
+
+test "diagonal veins meet in a V when the slab is turned over" {
+  slab = Slab { ..slab_with([]), veins: :diagonal }
+  expect lines_of(slab, none, 100, :front).any(line => line.contains("/"))
+  expect lines_of(slab, none, 100, :back).any(line => line.contains("\\"))
+}
+
+test "a slab with no trim is drawn with none, and one that's all trim with nothing else" {
+  expect not lines_of(Slab { ..slab_with([]), trim: 0 }, none, 100, :front).join("").contains("░")
+  ruined = lines_of(Slab { ..slab_with([]), trim: 900 }, none, 100, :front)
+  expect ruined.join("").replace("░", "").is_blank()
+}
+
+type Room = Int where 3 <= it <= 60
+
+test "any slab fits its room, and shows its smallest flaw" (
+  shape: Slab,
+  order: Order?,
+  columns: Room,
+  rows: Room,
+  face: Face,
+) {
+  corner = rect(shape.length - 1, shape.height - 1, shape.length, shape.height)
+  slab = Slab { ..shape, flaws: [corner] }
+  scale = scale_to_fit([slab], columns, rows)
+  size = size_of(slab, scale)
+  expect size.0 <= columns and size.1 <= rows
+  expect lines_of(slab, order, scale, face).join("").count("╳") == 1
+}
