@@ -2,21 +2,34 @@
 import ./form { Form }
 import ./search { Match, shortlist }
 import ./stock { Block }
+import ./survey { Finding, survey }
+
+pub data OpenBlock { block: Size, findings: List<Finding> }
 
 // The event loop copies the state at each key, so its large parts are frozen.
 pub type App {
   pub readonly blocks: Frozen<List<Block>>,
   pub readonly form: Form,
   pub readonly matches: Frozen<List<Match>>,
+  pub readonly opened: Frozen<OpenBlock>? = none,
   pub selected: Size = 0,  // a position in `matches`
 }
   // The list is never left over from an earlier order.
   claim @matches.value == matches_for(@blocks.value, @form)
 
+  // Nor are the pictures.
+  claim if @opened is some(open) {
+    open.block < @blocks.size and open.value == open_block(@blocks.value, open.block, @form)
+  }
+
 // Until there's an order, every block is listed, with no offers.
 fn matches_for(blocks: [Block], form: Form) -> List<Match> {
-  if form.read() is :complete(order) { return shortlist(blocks, order) }
+  if form.order() is some(order) { return shortlist(blocks, order) }
   List.filled_by(blocks.size, block => Match { block, offers: [] })
+}
+
+fn open_block(blocks: [Block], block: Size, form: Form) -> OpenBlock {
+  OpenBlock { block, findings: survey(blocks[block], form.order()) }
 }
 
 pub fn App.new(take blocks: List<Block>) -> App {
@@ -24,10 +37,19 @@ pub fn App.new(take blocks: List<Block>) -> App {
   App { blocks: Frozen.of(blocks), form: Form {}, matches }
 }
 
-// The selection stays on its block, if that's still listed.
+// The selection stays on its block, if that's still listed. An open block stays open even if it
+// isn't, and shows why.
 pub fn App.set_form(edit self, form: Form) {
   selected_block = @matches.value.get(@selected)?.block
   @form = form
   @matches = Frozen.of(matches_for(@blocks.value, form))
   @selected = @matches.value.find_where(found => found.block == selected_block) else 0
+  if @opened?.block is some(block) { @opened = Frozen.of(open_block(@blocks.value, block, form)) }
 }
+
+pub fn App.open_selected(edit self) {
+  found = @matches.value.get(@selected) else return
+  @opened = Frozen.of(open_block(@blocks.value, found.block, @form))
+}
+
+pub fn App.close_block(edit self) { @opened = none }

@@ -21,6 +21,10 @@ pub fn Form.read(self) -> Reading {
   }
 }
 
+pub fn Form.order(self) -> Order? {
+  if @read() is :complete(order) { order } else { none }
+}
+
 fn side(digits: Str) -> Length? { Length.of(try digits.parse_digits(10)) }
 
 pub table next_direction(direction: Direction) -> Direction {

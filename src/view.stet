@@ -2,6 +2,7 @@
 import extra/term_ui as ui
 import extra/tui { Run, Style }
 import ./app { App }
+import ./block_view
 import ./form { Form, is_size_key, next_direction }
 import ./search { Match }
 import ./stock { Block }
@@ -13,10 +14,24 @@ const chosen = Style { bold: true, color: :cyan }
 // This runs again after every key, so it changes the state only inside a handler.
 pub fn show(edit app: App) {
   order_panel(app.form)
-  block_list(edit app)
+  if app.opened is some(open) {
+    // Another order sorts the slabs differently, so the new name scrolls back to the top.
+    ui.component("{app.form}", () => {
+      block_view.show(app.blocks.value[open.block], open.findings, app.form.order())
+    })
+
+    if ui.is_pressed(:escape, help: "back") { app.close_block() }
+  } else {
+    block_list(edit app)
+    if not app.matches.is_empty() and ui.is_pressed(:enter, help: "open") { app.open_selected() }
+  }
+
   order_keys(edit app)
   if ui.is_pressed(:char('q'), help: "quit") { ui.quit() }
-  ui.key_help()
+  ui.row(gap: 2, () => {
+    ui.label(if app.opened is none { "↑↓ choose" } else { "↑↓ scroll" }, style: muted)
+    ui.key_help()
+  })
 }
 
 fn order_panel(form: Form) {
@@ -63,7 +78,7 @@ fn order_keys(edit app: App) {
 }
 
 fn block_list(edit app: App) {
-  has_order = app.form.read() is :complete(_)
+  has_order = app.form.order() is not none
   in_stock = app.blocks.size.with_noun("block", "blocks")
   title = if has_order {
     "Suitable: {app.matches.size} of {in_stock}"

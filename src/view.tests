@@ -3,6 +3,8 @@ import extra/tui { Frame }
 import ./stock_file
 
 const down = "\x1b[B"
+const end = "\x1b[F"
+const escape = "\x1b"
 const backspace = "\x7f"
 
 // Block A's slabs 1 and 2 each have room for 2000 mm, but at opposite ends.
@@ -81,4 +83,69 @@ test "it says so when there's nothing to list" {
 
 test "the selection stays on its block as the list narrows" {
   expect ui.highlighted_text(frame_after("{down}{down}2000x600")).contains("Verde")
+}
+
+test "Enter opens the selected block, and Escape goes back to it" {
+  expect screen_after("2000x600{down}\r").contains("Block C, Verde: 1 suitable slab")
+  expect ui.highlighted_text(frame_after("2000x600{down}\r{escape}")).contains("Verde")
+  expect screen_after("9000x600\r") == screen_after("9000x600")
+}
+
+test "an open block draws each slab, with where to cut it" {
+  screen = frame_after("2000x600\r", size: (80, 50)).text()
+  for number in [1, 2, 3, 5] {
+    expect screen.contains("✓ Slab {number}, front, 3000 × 1800")
+  }
+
+  expect screen.contains("910–2910 from left, 50–650 up")
+  expect screen.contains("50–2050 from left, 50–650 up")
+}
+
+test "a block can be looked at before there's an order" {
+  screen = screen_after("m\r")
+  expect screen.contains("Block A, Carrara: 4 slabs")
+    and screen.contains("1 flaw, horizontal veins")
+  expect screen.count("═") == 2  // These are in the legend.
+}
+
+test "a pair is opened like a book, with its panels mirrored about the spine" {
+  lines = screen_after("2000x600m\r").lines()
+  expect lines[5].contains("✓ Slab 2, back, 3000 × 1800 ✓ Slab 3, front, 3000 × 1800")
+  expect lines[6].contains("50–2050 from right, 50–650 up 50–2050 from left, 50–650 up")
+
+  spine = 39
+  panel_rows = lines.filter(line => line.contains("═══")).map(line => line.char_list())
+  expect panel_rows.size >= 3
+  for cells in panel_rows {
+    for step in 1..=37 {
+      expect (cells[spine - step] == '═') == (cells[spine + step] == '═')
+    }
+  }
+}
+
+test "the pairs and slabs that don't suit are further down, with their reasons" {
+  screen = frame_after("2000x600m\r", size: (80, 60)).text()
+  expect screen.contains("✗ Slab 1, back") and screen.contains("Flaws are in the way")
+  expect screen_after("2000x600m\r{end}").contains("No neighbouring slab in stock")
+}
+
+test "an open block follows the order as it changes, from the top" {
+  expect screen_after("2000x600\r{end}m") == screen_after("2000x600m\r")
+  expect screen_after("2000x600\rv").contains("Block A, Carrara: 0 suitable slabs")
+}
+
+test "a slab that was measured on its back is shown from the back" {
+  stock = "block,slab,length,height,veins,trim,flaws,face\n"
+    + "A,1,3000,1800,horizontal,50,2500 0 500 1800,back"
+  screen = frame_after("2000x600\r", stock: stock).text()
+  expect screen.contains("Slab 1, back") and screen.contains("500–2500 from right")
+  expect screen.contains("══╳╳")
+}
+
+type Side = Int where 0 <= it <= 90
+type Press = Int where 0 <= it < 12
+
+test "no keys or screen size make it panic" (presses: List<Press>, columns: Side, rows: Side) {
+  keys = ["1", "600", "x", "2000x600", "c", "v", "m", "\r", escape, backspace, down, end]
+  _ = frame_after(presses.first_items(12).map(press => keys[press]).join(""), (columns, rows / 3))
 }

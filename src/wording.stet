@@ -1,7 +1,9 @@
 // How orders, blocks and cuts are put into words.
+import ./geometry { Rect }
 import ./order { Order }
 import ./search { Stack }
-import ./stock { Block }
+import ./stock { Block, Face, Slab }
+import ./survey { Finding }
 
 pub fn order_summary(order: Order) -> Text {
   panels = if order.is_mirrored { "Two mirrored panels" } else { "One panel" }
@@ -22,4 +24,31 @@ pub fn stack_numbers(stack: Stack, block: Block) -> Text {
 pub fn largest_size(block: Block) -> Text {
   slab = block.slabs.max_by(each_slab => each_slab.length * each_slab.height) else return ""
   "{slab.length} × {slab.height}"
+}
+
+pub fn block_title(block: Block, findings: [Finding], order: Order?) -> Text {
+  name = if block.stone.is_empty() { block.name } else { "{block.name}, {block.stone}" }
+  suitable = findings.count(finding => finding.outcome is :fits(_, _))
+  count = match order?.is_mirrored {
+    none => block.slabs.size.with_noun("slab", "slabs")
+    some(false) => suitable.with_noun("suitable slab", "suitable slabs")
+    some(true) => suitable.with_noun("suitable pair", "suitable pairs")
+  }
+
+  "Block {name}: {count}"
+}
+
+pub fn slab_title(slab: Slab, face: Face) -> Text {
+  "Slab {slab.number}, {face.name}, {slab.length} × {slab.height}"
+}
+
+pub fn slab_summary(slab: Slab) -> Text {
+  "{slab.flaws.size.with_noun("flaw", "flaws")}, {slab.veins.name} veins"
+}
+
+// Where to mark the panel on this face, from the untrimmed edges. The edge that's on the left from
+// the front is on the right from the back.
+pub fn position(panel: Rect, face: Face) -> Text {
+  edge = if face is :front { "left" } else { "right" }
+  "{panel.left}–{panel.right} from {edge}, {panel.bottom}–{panel.top} up"
 }

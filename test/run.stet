@@ -40,6 +40,8 @@ fn main() {
   wait_for(terminal, edit screen, "In stock: 2 blocks")
   terminal.add("2400x900m".bytes)
   wait_for(terminal, edit screen, "Suitable: 1 of 2 blocks")
+  terminal.add("\r".bytes)
+  wait_for(terminal, edit screen, "400–2800 from right, 300–1200 up")
   terminal.add("q".bytes)
 
   // Read to the end, since it can't end while the terminal's buffer is full.
