@@ -1,9 +1,10 @@
 // Draws a slab in a terminal's cells.
 //
-// Every shape fills all the cells that it touches, and flaws are drawn last, so that even a
-// hairline crack is seen. Each kind of stone has its own glyph, for terminals with no color.
+// A flaw takes every cell that it touches, so that even a hairline crack is seen. The panel takes
+// only whole cells, so that a flaw beside it doesn't seem to bite into it. Each kind of stone has
+// its own glyph, for terminals with no color.
 import extra/tui { Frame, Style }
-import ./geometry { Length, Rect }
+import ./geometry { Distance, Length, Rect }
 import ./stock { Face, Slab, Veins }
 import ./survey { Outcome }
 
@@ -51,56 +52,72 @@ pub fn scale_to_fit(slabs: [Slab], columns: Int, rows: Int) -> Scale {
 
 // Returns the columns and rows of a slab's picture.
 pub fn size_of(slab: Slab, scale: Scale) -> (Int, Int) {
-  outline = cells_of(slab.outline(), scale)
-  (outline.right + margin, outline.top + margin)
+  (slab.length.ceil_div(scale) + 2 * margin, slab.height.ceil_div(2 * scale) + 2 * margin)
 }
 
-// A block of cells, with rows counted from the bottom. It excludes `right` and `top`.
-data Cells { left: Int, bottom: Int, right: Int, top: Int }
+// One direction of a picture: the slab's size that way, its trim, and the size of a cell.
+data Axis { size: Length, trim: Distance, cell: Int } where cell >= 1
 
-fn cells_of(rect: Rect, scale: Scale) -> Cells {
-  Cells {
-    left: margin + rect.left / scale,
-    bottom: margin + rect.bottom / (2 * scale),
-    right: margin + rect.right.ceil_div(scale),
-    top: margin + rect.top.ceil_div(2 * scale),
+// Returns the cell that shows a millimetre. Trim is pushed outward, so that it never shares a cell
+// with the stone that's kept.
+fn Axis.cell_at(self, millimetre: Int) -> Int {
+  cell = millimetre.floor_div(@cell)
+  if millimetre < @trim { return margin + min(cell, @trim / @cell - 1) }
+  if millimetre >= @size - @trim { return margin + max(cell, (@size - @trim).ceil_div(@cell)) }
+  margin + cell
+}
+
+// A run of cells, which excludes `end`.
+data Span { start: Int, end: Int }
+
+fn Axis.cells_touched(self, from: Distance, to: Distance) -> Span {
+  Span { start: @cell_at(from), end: @cell_at(to - 1) + 1 }
+}
+
+// Returns the cells that show nothing else, or if there are none, those that it touches.
+fn Axis.cells_filled(self, from: Distance, to: Distance) -> Span {
+  filled = Span { start: @cell_at(from - 1) + 1, end: @cell_at(to) }
+  if filled.start < filled.end { filled } else { @cells_touched(from, to) }
+}
+
+// The paint of each cell as seen from the front, by row from the bottom, and then by column.
+type Grid { across: Axis, up: Axis, rows: List<List<Paint?>> }
+
+fn Grid.new(slab: Slab, scale: Scale) -> Grid {
+  (columns, rows) = size_of(slab, scale)
+  Grid {
+    across: Axis { size: slab.length, trim: slab.trim, cell: scale },
+    up: Axis { size: slab.height, trim: slab.trim, cell: 2 * scale },
+    rows: List.filled(rows, List.filled<Paint?>(columns, none)),
   }
 }
 
-fn Cells.with_margin(self) -> Cells {
-  Cells {
-    left: @left - margin,
-    bottom: @bottom - margin,
-    right: @right + margin,
-    top: @top + margin,
+fn Grid.fill(edit self, columns: Span, rows: Span, paint: Paint) {
+  for row in rows.start..rows.end {
+    for column in columns.start..columns.end { @rows[row][column] = paint }
   }
 }
 
-// The paint of each cell as seen from the front, by row and then column.
-type Grid { rows: List<List<Paint?>> }
+fn Grid.cover(edit self, rect: Rect, paint: Paint) {
+  columns = @across.cells_touched(rect.left, rect.right)
+  @fill(columns, @up.cells_touched(rect.bottom, rect.top), paint)
+}
 
-fn Grid.fill(edit self, cells: Cells, paint: Paint) {
-  for row in cells.bottom..cells.top {
-    for column in cells.left..cells.right { @rows[row][column] = paint }
-  }
+fn Grid.fill_inside(edit self, rect: Rect, paint: Paint) {
+  columns = @across.cells_filled(rect.left, rect.right)
+  @fill(columns, @up.cells_filled(rect.bottom, rect.top), paint)
 }
 
 fn paint_slab(slab: Slab, outcome: Outcome, scale: Scale) -> Grid {
-  (columns, rows) = size_of(slab, scale)
-  var grid = Grid { rows: List.filled(rows, List.filled<Paint?>(columns, none)) }
-
-  grid.fill(cells_of(slab.outline(), scale), :trim)
-  if slab.trimmed() is some(trimmed) {
-    if slab.trim > 0 { grid.fill(cells_of(trimmed, scale).with_margin(), :trim) }
-    grid.fill(cells_of(trimmed, scale), :stone)
-  }
-
+  var grid = Grid.new(slab, scale)
+  grid.cover(slab.outline(), :trim)
+  if slab.trimmed() is some(trimmed) { grid.cover(trimmed, :stone) }
   if outcome is :fits(cut, usable) {
-    for area in usable { grid.fill(cells_of(area, scale), :usable) }
-    grid.fill(cells_of(cut.panel, scale), :panel)
+    for area in usable { grid.cover(area, :usable) }
+    grid.fill_inside(cut.panel, :panel)
   }
 
-  for flaw in slab.flaws { grid.fill(cells_of(flaw, scale), :flaw) }
+  for flaw in slab.flaws { grid.cover(flaw, :flaw) }
   grid
 }
 

@@ -11,14 +11,25 @@ fn cracked_slab() -> Slab { slab_with([rect(2200, 800, 2201, 1800)]) }
 
 test "a slab is drawn with its trim, flaw, usable stone and panel" {
   expect lines_of(cracked_slab(), one_panel(1200, 600), 200, :front) == [
-    "░░░░░░░░░░░░░░░░░",
+    "░░░░░░░░░░░░╳░░░░",
     "░···········╳ ~~░",
     "░···········╳   ░",
     "░···········╳~~ ░",
-    "░═══════········░",
-    "░═══════········░",
+    "░···············░",
+    "░══════·········░",
     "░░░░░░░░░░░░░░░░░",
   ]
+}
+
+test "a flaw that touches the panel doesn't bite into its picture" {
+  flaws = [rect(900, 0, 1000, 180), rect(2450, 700, 2460, 1800), rect(0, 500, 50, 600)]
+  lines = lines_of(slab_with(flaws), one_panel(2400, 900), each(40, 86, 130), :front)
+  widths = lines.map(line => line.count("═")).filter(width => width > 0)
+  expect widths.size >= 3 and widths.min() == widths.max()
+}
+
+test "a panel that's smaller than a cell is still drawn" {
+  expect lines_of(cracked_slab(), one_panel(10, 10), 200, :front).join("").count("═") == 1
 }
 
 test "the back is the mirror image of the front" {
