@@ -28,7 +28,23 @@ pub fn Slab.outline(self) -> Rect { Rect { left: 0, bottom: 0, right: @length, t
 pub fn Slab.trimmed(self) -> Rect? { Rect.between(@trim, @trim, @length - @trim, @height - @trim) }
 
 // The slabs are in sawing order. Those that have been sold leave gaps in the numbers.
-pub data Block { name: Text, stone: Text, slabs: List<Slab> }
-  where every later in 0..slabs.size {
+pub data Block { name: Text, stone: Text, slabs: List<Slab> } where is_in_sawing_order(slabs)
+
+spec fn numbers_rise(slabs: [Slab]) -> Bool {
+  every later in 0..slabs.size {
     every earlier in 0..later { slabs[earlier].number < slabs[later].number }
   }
+}
+
+// This runs for each block that's loaded, so it compares just the neighbours.
+fn is_in_sawing_order(slabs: [Slab]) -> Bool {
+  claim if result { numbers_rise(slabs) }
+
+  for at in 0..slabs.size {
+    invariant numbers_rise(slabs[..at])
+
+    if at > 0 and slabs[at - 1].number >= slabs[at].number { return false }
+  }
+
+  true
+}

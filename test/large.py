@@ -1,0 +1,51 @@
+#!/usr/bin/env python3
+"""Types an order into the built program, on far more stock than a quarry has."""
+import fcntl
+import os
+import pty
+import select
+import struct
+import subprocess
+import termios
+import time
+
+
+def write_stock(path, blocks, slabs, flaw_count):
+    """The flaws are all in a band along the top, so every slab has room below it."""
+    flaws = ";".join(f"{n * 37 % 2990} {1000 + n * 53 % 790} 5 5" for n in range(flaw_count))
+    with open(path, "w") as stock:
+        stock.write("block,slab,length,height,veins,trim,flaws\n")
+        for block in range(blocks):
+            for slab in range(1, slabs + 1):
+                stock.write(f"B{block},{slab},3000,1800,horizontal,30,{flaws}\n")
+
+
+def wait_for(terminal, text):
+    deadline = time.monotonic() + 30
+    output = b""
+    while text.encode() not in output:
+        is_ready = select.select([terminal], [], [], max(deadline - time.monotonic(), 0))[0]
+        assert is_ready, f"it didn't show {text!r}, but {output[-2000:]!r}"
+        output += os.read(terminal, 1 << 16)
+
+
+def check(blocks, slabs, flaw_count):
+    write_stock("stock.csv", blocks, slabs, flaw_count)
+    terminal, side = pty.openpty()
+    fcntl.ioctl(terminal, termios.TIOCSWINSZ, struct.pack("HHHH", 24, 80, 0, 0))
+    program = subprocess.Popen([os.environ["PROGRAM"], "stock.csv"], stdin=side, stdout=side)
+    try:
+        wait_for(terminal, "In stock")
+        os.write(terminal, b"m2400x900")
+        wait_for(terminal, f"Suitable: {blocks}")
+        os.write(terminal, b"\r")
+        wait_for(terminal, f"Block B0: {slabs - 1:,} suitable pairs")
+        os.write(terminal, b"q")
+        assert program.wait(30) == 0
+    finally:
+        program.kill()
+
+
+check(blocks=500, slabs=200, flaw_count=5)
+check(blocks=1, slabs=100_000, flaw_count=2)
+check(blocks=1, slabs=10, flaw_count=5_000)
