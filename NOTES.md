@@ -21,3 +21,23 @@
 5. I never lose a sale: if a slab or a pair can give the panel, its block is listed.
 6. What's highlighted as usable is just the stone that the panel could be cut from.
 7. A mistake in the stock file is reported, and never read as flawless stone.
+
+## Other rules that a user would notice
+- An order is for one panel or one pair. The pairs that are listed are alternatives, so 1+2 and 2+3
+  can't both be cut.
+- Slabs are consecutive only if their numbers differ by one, so a sold slab breaks a pair.
+- A panel is always square to the slab's edges. Diagonal and undirected veins suit only an order for
+  veins either way.
+- The proposed panel lies flat if it can. It's as far left as it can go, and then as low, as seen
+  from the front.
+- Until the size is complete and valid, every block is listed, and none is called suitable.
+- An open block shows its suitable slabs or pairs first, and then the others with a reason. It stays
+  open while the order is changed.
+- A pair shows the earlier slab's back beside the later one's front. A slab by itself shows the face
+  that it was measured on.
+- In a picture, a flaw takes every cell that it touches, and so may hide a panel smaller than a cell.
+- Block names are compared exactly, apart from spaces at their ends, so `a1` and `A1` never pair.
+- The stock file may be separated by commas, semicolons or tabs. It's refused for an unknown column,
+  a slab number that's repeated in a block, a block with two stones, or a flaw that has no area or
+  reaches outside its slab.
+- No length may be over 1,000,000,000 mm.
