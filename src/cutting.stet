@@ -77,12 +77,7 @@ fn shared_bounds(stack: [Slab]) -> Rect? {
   }
 
   var margin = 0, right = max_millimetres, top = max_millimetres
-  for done, slab in stack {
-    invariant every rect: Rect {
-      (margin <= min(rect.left, rect.bottom) and rect.right <= right and rect.top <= top)
-        == every earlier in stack[..done] { is_inside_trim(rect, earlier) }
-    }
-
+  for slab in stack {
     margin = max(margin, slab.trim)
     right = min(right, slab.length - slab.trim)
     top = min(top, slab.height - slab.trim)

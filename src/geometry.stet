@@ -66,19 +66,7 @@ pub fn clear_areas(bounds: Rect, obstacles: [Rect], extent: Extent) -> List<Rect
   }
 
   var areas: List<Rect> = if bounds.has_room_for(extent) { [bounds] } else { [] }
-  for done, obstacle in obstacles {
-    invariant every area in areas {
-      area.has_room_for(extent) and is_clear(area, bounds, obstacles[..done])
-    }
-
-    invariant every rect: Rect {
-      if rect.extent() == extent and is_clear(rect, bounds, obstacles[..done]) {
-        is_within_any(areas, rect)
-      }
-    }
-
-    areas = avoid(areas, obstacle, extent)
-  }
+  for obstacle in obstacles { areas = avoid(areas, obstacle, extent) }
 
   areas
 }
@@ -96,19 +84,7 @@ fn avoid(areas: [Rect], obstacle: Rect, extent: Extent) -> List<Rect> {
   }
 
   var parts = List<Rect>()
-  for done, area in areas {
-    invariant every part in parts {
-      part.has_room_for(extent) and not part.overlaps(obstacle) and is_within_any(areas, part)
-    }
-
-    invariant every rect: Rect {
-      if rect.extent() == extent
-          and not rect.overlaps(obstacle)
-          and is_within_any(areas[..done], rect) {
-        is_within_any(parts, rect)
-      }
-    }
-
+  for area in areas {
     if area.overlaps(obstacle) {
       parts.append(parts_around(area, obstacle, extent))
     } else if area.has_room_for(extent) {

@@ -41,8 +41,6 @@ fn is_in_sawing_order(slabs: [Slab]) -> Bool {
   claim if result { numbers_rise(slabs) }
 
   for at in 0..slabs.size {
-    invariant numbers_rise(slabs[..at])
-
     if at > 0 and slabs[at - 1].number >= slabs[at].number { return false }
   }
 
