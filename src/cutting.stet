@@ -1,6 +1,8 @@
 // Where a panel can be cut. Each function takes a stack of slabs, which is one slab or the two of a
 // pair, and looks for a place that's good in all of them.
-import ./geometry { Rect, clear_areas, is_within_any, max_millimetres }
+import ./geometry {
+  Rect, clear_areas, covers, is_tiled_by, is_within_any, max_millimetres, room_can_be_tiled,
+}
 import ./order { Lay, Order, allows }
 import ./stock { Slab }
 
@@ -63,9 +65,25 @@ pub fn usable_areas(stack: [Slab], order: Order, lay: Lay) -> List<Rect> {
     }
   }
 
+  // No area has a sliver that the panel couldn't reach.
+  claim every area in result {
+    every x: Int, y: Int {
+      if covers(area, x, y) {
+        any panel: Rect {
+          can_cut_all(stack, order, lay, panel) and covers(panel, x, y)
+        }
+      }
+    }
+  }
+
   if not stack.all(slab => allows(order.direction, slab.veins, lay)) { return [] }
   bounds = shared_bounds(stack) else return []
-  clear_areas(bounds, all_flaws(stack), order.extent(lay))
+  areas = clear_areas(bounds, all_flaws(stack), order.extent(lay))
+  prove every area in areas { is_tiled_by(area, order.extent(lay)) } by {
+    room_can_be_tiled(area, order.extent(lay))
+  }
+
+  areas
 }
 
 // Returns the stone that's left in every slab after trimming.
@@ -87,10 +105,6 @@ fn shared_bounds(stack: [Slab]) -> Rect? {
 }
 
 fn all_flaws(stack: [Slab]) -> List<Rect> { stack.flat_map(slab => slab.flaws) }
-
-spec fn covers(rect: Rect, x: Int, y: Int) -> Bool {
-  rect.left <= x < rect.right and rect.bottom <= y < rect.top
-}
 
 // The harm that must never happen, in words that share nothing with `can_cut`: no square millimetre
 // of a proposed panel is flawed, trimmed away or off the slab.

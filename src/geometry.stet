@@ -45,6 +45,11 @@ pub fn Rect.mirrored(self, span: Length) -> Rect {
   Rect { ..self, left: span - @right, right: span - @left }
 }
 
+// Whether the square millimetre with this bottom left corner is part of `rect`.
+pub spec fn covers(rect: Rect, x: Int, y: Int) -> Bool {
+  rect.left <= x < rect.right and rect.bottom <= y < rect.top
+}
+
 // Whether `rect` lies within `bounds` and touches no obstacle, other than along an edge.
 pub spec fn is_clear(rect: Rect, bounds: Rect, obstacles: [Rect]) -> Bool {
   bounds.contains(rect) and every obstacle in obstacles { not rect.overlaps(obstacle) }
@@ -123,4 +128,33 @@ fn parts_around(area: Rect, obstacle: Rect, extent: Extent) -> List<Rect> {
 
 fn add_if_roomy(edit parts: List<Rect>, candidate: Rect?, extent: Extent) {
   if candidate is some(part) and part.has_room_for(extent) { parts.push(part) }
+}
+
+// Whether each millimetre of the area is under some rectangle of this extent that stays inside it.
+pub spec fn is_tiled_by(area: Rect, extent: Extent) -> Bool {
+  every x: Int, y: Int {
+    if covers(area, x, y) {
+      any rect: Rect {
+        rect.extent() == extent and area.contains(rect) and covers(rect, x, y)
+      }
+    }
+  }
+}
+
+pub proof fn room_can_be_tiled(area: Rect, extent: Extent) {
+  require area.has_room_for(extent)
+  claim is_tiled_by(area, extent)
+
+  prove every x: Int, y: Int {
+    if covers(area, x, y) {
+      any rect: Rect {
+        rect.extent() == extent and area.contains(rect) and covers(rect, x, y)
+      }
+    }
+  } by {
+    spec left = min(x, area.right - extent.width)
+    spec bottom = min(y, area.top - extent.height)
+    spec tile = Rect { left, bottom, right: left + extent.width, top: bottom + extent.height }
+    prove tile.extent() == extent and area.contains(tile) and covers(tile, x, y)
+  }
 }

@@ -1,8 +1,8 @@
 // What becomes of each slab or pair in one block, including those that don't suit the order.
-import ./cutting { Cut, propose_cut, usable_areas }
-import ./geometry { Rect }
-import ./order { Order }
-import ./search { Offer, Stack, is_sound, offer_from, stack_from }
+import ./cutting { Cut, can_cut_all, propose_cut, usable_areas }
+import ./geometry { Rect, covers }
+import ./order { Lay, Order }
+import ./search { Offer, Stack, fills, is_sound, offer_from, stack_from }
 import ./stock { Block, Slab }
 
 pub table Misfit | message: Str {
@@ -16,33 +16,57 @@ pub type Outcome = no_order | fits(cut: Cut, usable: List<Rect>) | misfit(Misfit
 
 pub data Finding { stack: Stack, outcome: Outcome }
 
-// Every slab is in at least one finding. Those that suit the order come first.
-pub fn survey(block: Block, order: Order?) -> List<Finding> {
-  claim every finding in result {
-    if finding.outcome is :fits(cut, _) {
-      order is some(wanted) and is_sound(Offer { stack: finding.stack, cut }, block, wanted)
+// Whether the areas cover just the stone that the order could be cut from, millimetre by
+// millimetre.
+pub spec fn is_usable_stone(areas: [Rect], block: Block, order: Order, stack: Stack) -> Bool {
+  every x: Int, y: Int {
+    (any area in areas { covers(area, x, y) }) == any lay: Lay, panel: Rect {
+      fills(block, order, stack.first, stack.last, lay, panel) and covers(panel, x, y)
     }
   }
+}
+
+// Whether all that a finding tells the salesperson is true.
+pub spec fn is_right(finding: Finding, block: Block, order: Order?) -> Bool {
+  opaque
+  if finding.outcome is :fits(cut, usable) {
+    order is some(wanted)
+      and is_sound(Offer { stack: finding.stack, cut }, block, wanted)
+      and is_usable_stone(usable, block, wanted, finding.stack)
+  }
+}
+
+// Every slab is in at least one finding. Those that suit the order come first.
+pub fn survey(block: Block, order: Order?) -> List<Finding> {
+  claim every finding in result { is_right(finding, block, order) }
 
   var suitable = List<Finding>(), others = List<Finding>()
   for first in 0..block.slabs.size {
-    alone = Stack { first, last: first }
-    wanted = order else {
-      others.push(Finding { stack: alone, outcome: :no_order })
-      continue
-    }
-
-    if offer_from(block, first, wanted) is some(offer) {
-      usable = all_usable_areas(offer.stack.slabs(block), wanted)
-      suitable.push(Finding { stack: offer.stack, outcome: :fits(offer.cut, usable) })
-    } else if stack_from(block, first, wanted.is_mirrored) is some(stack) {
-      others.push(Finding { stack, outcome: :misfit(why_not(stack.slabs(block), wanted)) })
-    } else if not ends_a_pair(block, first) {
-      others.push(Finding { stack: alone, outcome: :misfit(:no_neighbour) })
-    }
+    finding = finding_from(block, first, order) else continue
+    if finding.outcome is :fits(_, _) { suitable.push(finding) } else { others.push(finding) }
   }
 
   suitable + others
+}
+
+// Returns none for a slab that's only shown as the second half of a pair.
+fn finding_from(block: Block, first: Size, order: Order?) -> Finding? {
+  require first < block.slabs.size
+  claim if result is some(finding) { is_right(finding, block, order) }
+
+  alone = Stack { first, last: first }
+  wanted = order else return Finding { stack: alone, outcome: :no_order }
+  if offer_from(block, first, wanted) is some(offer) {
+    usable = all_usable_areas(offer.stack.slabs(block), wanted)
+    return Finding { stack: offer.stack, outcome: :fits(offer.cut, usable) }
+  }
+
+  if stack_from(block, first, wanted.is_mirrored) is some(stack) {
+    return Finding { stack, outcome: :misfit(why_not(stack.slabs(block), wanted)) }
+  }
+
+  if ends_a_pair(block, first) { return none }
+  Finding { stack: alone, outcome: :misfit(:no_neighbour) }
 }
 
 fn ends_a_pair(block: Block, position: Size) -> Bool {
@@ -50,6 +74,13 @@ fn ends_a_pair(block: Block, position: Size) -> Bool {
 }
 
 fn all_usable_areas(stack: [Slab], order: Order) -> List<Rect> {
+  require not stack.is_empty()
+  claim every x: Int, y: Int {
+    (any area in result { covers(area, x, y) }) == any lay: Lay, panel: Rect {
+      can_cut_all(stack, order, lay, panel) and covers(panel, x, y)
+    }
+  }
+
   usable_areas(stack, order, :flat) + usable_areas(stack, order, :upright)
 }
 
