@@ -1,8 +1,8 @@
 // The state of the interface, and what the salesperson can do to it.
 import ./form { Form }
-import ./search { Match, shortlist }
+import ./search { Match, is_shortlist, lists, shortlist }
 import ./stock { Block }
-import ./survey { Finding, survey }
+import ./survey { Finding, is_survey, shows_as_suitable, survey }
 
 pub data OpenBlock { block: Size, findings: List<Finding> }
 
@@ -20,6 +20,12 @@ pub type App {
   // Nor are the pictures.
   claim if @opened is some(open) {
     open.block < @blocks.size and open.value == open_block(@blocks.value, open.block, @form)
+  }
+
+  // Both follow the rules, for the order that's in the form.
+  claim if @form.order() is some(order) { is_shortlist(@matches.value, @blocks.value, order) }
+  claim if @opened is some(open) {
+    open.block < @blocks.size and is_survey(open.findings, @blocks.value[open.block], @form.order())
   }
 
 // Until there's an order, every block is listed, with no offers.
@@ -48,8 +54,19 @@ pub fn App.set_form(edit self, form: Form) {
 }
 
 pub fn App.open_selected(edit self) {
+  claim if (old @matches).value.get(old @selected) is some(found) { @opened?.block == found.block }
+
   found = @matches.value.get(@selected) else return
   @opened = Frozen.of(open_block(@blocks.value, found.block, @form))
 }
 
 pub fn App.close_block(edit self) { @opened = none }
+
+// The harm that must never happen: the salesperson promises a slab or a pair from the list, and the
+// open block denies it, or the other way round.
+pub proof fn the_open_block_agrees_with_the_list(app: App, first: Int, last: Int) {
+  claim if app.opened is some(open) and app.form.order() is not none {
+    shows_as_suitable(open.findings, first, last)
+      == lists(app.matches.value, open.block, first, last)
+  }
+}

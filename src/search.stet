@@ -67,7 +67,7 @@ pub fn offers_in(block: Block, order: Order) -> List<Offer> {
   claim every offer in result { is_sound(offer, block, order) }
   claim every first: Int, last: Int, lay: Lay, panel: Rect {
     if fills(block, order, first, last, lay, panel) {
-      any offer in result { offer.stack.first == first }
+      any offer in result { offer.stack.first == first and offer.stack.last == last }
     }
   }
 
@@ -79,21 +79,29 @@ pub fn offers_in(block: Block, order: Order) -> List<Offer> {
   offers
 }
 
-// Returns just the blocks that can fill the order.
-pub fn shortlist(blocks: [Block], order: Order) -> List<Match> {
-  claim every found in result {
+pub spec fn lists(matches: [Match], at: Int, first: Int, last: Int) -> Bool {
+  any found in matches {
+    found.block == at
+      and any offer in found.offers { offer.stack.first == first and offer.stack.last == last }
+  }
+}
+
+// Whether these are just the blocks that can fill the order, with every slab or pair that can.
+pub spec fn is_shortlist(matches: [Match], blocks: [Block], order: Order) -> Bool {
+  every found in matches {
     found.block < blocks.size
       and not found.offers.is_empty()
       and every offer in found.offers { is_sound(offer, blocks[found.block], order) }
   }
-
-  claim every at: Size, first: Int, last: Int, lay: Lay, panel: Rect {
-    if at < blocks.size and fills(blocks[at], order, first, last, lay, panel) {
-      any found in result {
-        found.block == at and any offer in found.offers { offer.stack.first == first }
+    and every at: Size, first: Int, last: Int, lay: Lay, panel: Rect {
+      if at < blocks.size and fills(blocks[at], order, first, last, lay, panel) {
+        lists(matches, at, first, last)
       }
     }
-  }
+}
+
+pub fn shortlist(blocks: [Block], order: Order) -> List<Match> {
+  claim is_shortlist(result, blocks, order)
 
   var matches = List<Match>()
   for at, block in blocks {

@@ -36,9 +36,26 @@ pub spec fn is_right(finding: Finding, block: Block, order: Order?) -> Bool {
   }
 }
 
+pub spec fn shows_as_suitable(findings: [Finding], first: Int, last: Int) -> Bool {
+  any finding in findings {
+    finding.stack.first == first and finding.stack.last == last and finding.outcome is :fits(_, _)
+  }
+}
+
+// Whether each finding is right, and each slab or pair that can fill the order is shown as
+// suitable.
+pub spec fn is_survey(findings: [Finding], block: Block, order: Order?) -> Bool {
+  every finding in findings { is_right(finding, block, order) }
+    and every first: Int, last: Int, lay: Lay, panel: Rect {
+      if order is some(wanted) and fills(block, wanted, first, last, lay, panel) {
+        shows_as_suitable(findings, first, last)
+      }
+    }
+}
+
 // Every slab is in at least one finding. Those that suit the order come first.
 pub fn survey(block: Block, order: Order?) -> List<Finding> {
-  claim every finding in result { is_right(finding, block, order) }
+  claim is_survey(result, block, order)
 
   var suitable = List<Finding>(), others = List<Finding>()
   for first in 0..block.slabs.size {
@@ -52,7 +69,15 @@ pub fn survey(block: Block, order: Order?) -> List<Finding> {
 // Returns none for a slab that's only shown as the second half of a pair.
 fn finding_from(block: Block, first: Size, order: Order?) -> Finding? {
   require first < block.slabs.size
-  claim if result is some(finding) { is_right(finding, block, order) }
+  claim if result is some(finding) {
+    finding.stack.first == first and is_right(finding, block, order)
+  }
+
+  claim every last: Int, lay: Lay, panel: Rect {
+    if order is some(wanted) and fills(block, wanted, first, last, lay, panel) {
+      result is some(finding) and finding.stack.last == last and finding.outcome is :fits(_, _)
+    }
+  }
 
   alone = Stack { first, last: first }
   wanted = order else return Finding { stack: alone, outcome: :no_order }
