@@ -6,7 +6,7 @@ import ./geometry {
 import ./order { Lay, Order, allows }
 import ./stock { Slab }
 
-spec fn is_inside_trim(rect: Rect, slab: Slab) -> Bool {
+pub spec fn is_inside_trim(rect: Rect, slab: Slab) -> Bool {
   slab.trim <= rect.left
     and rect.right <= slab.length - slab.trim
     and slab.trim <= rect.bottom

@@ -1,7 +1,7 @@
 // What becomes of each slab or pair in one block, including those that don't suit the order.
-import ./cutting { Cut, can_cut_all, propose_cut, usable_areas }
+import ./cutting { Cut, can_cut_all, is_inside_trim, propose_cut, usable_areas }
 import ./geometry { Rect, covers }
-import ./order { Lay, Order }
+import ./order { Lay, Order, allows }
 import ./search { Offer, Stack, fills, is_sound, offer_from, stack_from }
 import ./stock { Block, Slab }
 
@@ -26,13 +26,53 @@ pub spec fn is_usable_stone(areas: [Rect], block: Block, order: Order, stack: St
   }
 }
 
+// Whether the trimmed slabs are big enough for the panel when it's laid this way.
+spec fn has_room(stack: [Slab], order: Order, lay: Lay) -> Bool {
+  any panel: Rect {
+    panel.extent() == order.extent(lay) and every slab in stack { is_inside_trim(panel, slab) }
+  }
+}
+
+// Whether the panel could be cut if there were no flaws.
+spec fn suits_but_for_flaws(stack: [Slab], order: Order) -> Bool {
+  any lay: Lay {
+    has_room(stack, order, lay) and every slab in stack { allows(order.direction, slab.veins, lay) }
+  }
+}
+
+spec fn explains(reason: Misfit, stack: [Slab], order: Order) -> Bool {
+  is_big_enough = any lay: Lay { has_room(stack, order, lay) }
+  match reason {
+    :no_neighbour => false
+    :too_small => not is_big_enough
+    :wrong_veins => is_big_enough and not suits_but_for_flaws(stack, order)
+    :flawed => suits_but_for_flaws(stack, order)
+  }
+}
+
 // Whether all that a finding tells the salesperson is true.
 pub spec fn is_right(finding: Finding, block: Block, order: Order?) -> Bool {
   opaque
-  if finding.outcome is :fits(cut, usable) {
-    order is some(wanted)
-      and is_sound(Offer { stack: finding.stack, cut }, block, wanted)
-      and is_usable_stone(usable, block, wanted, finding.stack)
+  Stack { first, last } = finding.stack
+  if last >= block.slabs.size { return false }
+  number = block.slabs[first].number
+  wanted = order else return finding.outcome is :no_order and first == last
+  match finding.outcome {
+    :no_order => false
+    :fits(cut, usable) => {
+      is_sound(Offer { stack: finding.stack, cut }, block, wanted)
+        and is_usable_stone(usable, block, wanted, finding.stack)
+    }
+    :misfit(:no_neighbour) => {
+      wanted.is_mirrored
+        and first == last
+        and every other in block.slabs { other.number != number - 1 and other.number != number + 1 }
+    }
+    :misfit(reason) => {
+      block.slabs[last].number == number + Int(wanted.is_mirrored)
+        and explains(reason, block.slabs[first..last + 1], wanted)
+        and every lay: Lay, panel: Rect { not fills(block, wanted, first, last, lay, panel) }
+    }
   }
 }
 
@@ -53,12 +93,66 @@ pub spec fn is_survey(findings: [Finding], block: Block, order: Order?) -> Bool 
     }
 }
 
-// Every slab is in at least one finding. Those that suit the order come first.
+spec fn comes_before(finding: Finding, other: Finding) -> Bool {
+  suits = finding.outcome is :fits(_, _)
+  if suits == (other.outcome is :fits(_, _)) {
+    finding.stack.first < other.stack.first
+  } else {
+    suits
+  }
+}
+
+spec fn are_in_order(findings: [Finding]) -> Bool {
+  every later in 0..findings.size {
+    every earlier in 0..later { comes_before(findings[earlier], findings[later]) }
+  }
+}
+
+spec fn shows_slab(findings: [Finding], at: Int) -> Bool {
+  any finding in findings { finding.stack.first == at or finding.stack.last == at }
+}
+
+// Whether this slab is the second half of a pair that the order might take.
+spec fn is_second_half(block: Block, at: Int, order: Order?) -> Bool {
+  order is some(wanted)
+    and wanted.is_mirrored
+    and 0 < at < block.slabs.size
+    and block.slabs[at].number == block.slabs[at - 1].number + 1
+}
+
 pub fn survey(block: Block, order: Order?) -> List<Finding> {
   claim is_survey(result, block, order)
 
+  // No slab is left out.
+  claim every at in 0..block.slabs.size { shows_slab(result, at) }
+
+  // Those that suit the order come first. Each group is in sawing order, so nothing is shown twice.
+  claim are_in_order(result)
+
   var suitable = List<Finding>(), others = List<Finding>()
   for first in 0..block.slabs.size {
+    invariant every at in 0..=first {
+      if at < first or is_second_half(block, at, order) {
+        shows_slab(suitable, at) or shows_slab(others, at)
+      }
+    }
+
+    invariant every finding in suitable {
+      finding.stack.first < first and finding.outcome is :fits(_, _)
+    }
+
+    invariant every finding in others {
+      finding.stack.first < first and finding.outcome is not :fits(_, _)
+    }
+
+    invariant every start: Int, last: Int, lay: Lay, panel: Rect {
+      if start < first and order is some(wanted) and fills(block, wanted, start, last, lay, panel) {
+        shows_as_suitable(suitable, start, last)
+      }
+    }
+
+    invariant are_in_order(suitable) and are_in_order(others)
+
     finding = finding_from(block, first, order) else continue
     if finding.outcome is :fits(_, _) { suitable.push(finding) } else { others.push(finding) }
   }
@@ -78,6 +172,9 @@ fn finding_from(block: Block, first: Size, order: Order?) -> Finding? {
       result is some(finding) and finding.stack.last == last and finding.outcome is :fits(_, _)
     }
   }
+
+  claim if result is none { is_second_half(block, first, order) }
+  claim if is_second_half(block, first + 1, order) { result?.stack.last == first + 1 }
 
   alone = Stack { first, last: first }
   wanted = order else return Finding { stack: alone, outcome: :no_order }
@@ -111,6 +208,9 @@ fn all_usable_areas(stack: [Slab], order: Order) -> List<Rect> {
 
 // Finds the reason by asking again, as if there were no flaws, and then no veins either.
 fn why_not(stack: [Slab], order: Order) -> Misfit {
+  require not stack.is_empty()
+  claim explains(result, stack, order)
+
   flawless = stack.map(slab => Slab { ..slab, flaws: [] })
   if propose_cut(flawless, order) is not none { return :flawed }
   if propose_cut(flawless, Order { ..order, direction: :either }) is not none {
