@@ -1,10 +1,12 @@
 // The screen for an open block, which draws each slab, or each pair as an open book.
 import extra/term_ui as ui
 import extra/tui { Run, Style }
+import ./cutting { can_cut }
 import ./order { Order }
+import ./page { Page, pages_of, shows_face }
 import ./picture { Paint, Scale }
 import ./stock { Block, Face, Slab }
-import ./survey { Finding, Outcome }
+import ./survey { Finding, Outcome, is_survey }
 import ./wording
 
 // Slabs are drawn two abreast, and a wide screen has two more for each of these widths.
@@ -13,10 +15,39 @@ const columns_for_two = 76
 // A title, the verdict, and a blank row under the picture.
 const caption_rows = 3
 
-// One face of a slab. A book's left page is pushed against the spine.
-data Page { slab: read Slab, outcome: read Outcome, face: Face, is_left_page: Bool = false }
+// Whether one of the findings has this outcome, and is shown by this face of this slab.
+spec fn is_found(
+  block: Block,
+  findings: [Finding],
+  slab: Slab,
+  face: Face,
+  outcome: Outcome,
+) -> Bool {
+  any finding in findings {
+    finding.outcome == outcome and shows_face(block, finding.stack, slab, face)
+  }
+}
 
 pub fn show(block: Block, findings: [Finding], order: Order?) {
+  proved require is_survey(findings, block, order)
+
+  // The harm that must never happen: the cutter is given numbers that don't suit the slab that's
+  // named with them.
+  claim before caption(page) {
+    if page.outcome is :fits(cut, _) {
+      order is some(wanted) and can_cut(page.slab, wanted, cut.lay, cut.panel)
+    }
+  }
+
+  // No slab is captioned or drawn with another's cut, or from the wrong side.
+  claim before caption(page) {
+    is_found(block, findings, page.slab, page.face, page.outcome)
+  }
+
+  claim before picture.draw(slab, outcome, _, face) {
+    is_found(block, findings, slab, face, outcome)
+  }
+
   ui.panel(wording.block_title(block, findings, order), height: :fill, padding: (1, 0), () => {
     shows_pairs = order?.is_mirrored else false
     ui.with_size((columns, rows) => gallery(block, findings, shows_pairs, columns, rows))
@@ -38,18 +69,6 @@ fn gallery(block: Block, findings: [Finding], shows_pairs: Bool, columns: Size, 
   })
 }
 
-// The saw passed between the first slab's back and the second one's front, so those are the faces
-// that mirror each other. A slab by itself is shown as it was measured.
-fn pages_of(block: Block, finding: Finding) -> List<Page> {
-  first = Page { slab: block.slabs[finding.stack.first], outcome: finding.outcome, face: :back }
-  if finding.stack.last == finding.stack.first {
-    return [Page { ..first, face: first.slab.measured_on }]
-  }
-
-  second = Page { slab: block.slabs[finding.stack.last], outcome: finding.outcome, face: :front }
-  [Page { ..first, is_left_page: true }, second]
-}
-
 // Draws pages side by side, with their bottom edges in line.
 fn shelf(pages: [Page], page_width: Size, scale: Scale) {
   ui.row(gap: 1, () => {
@@ -68,15 +87,18 @@ fn shelf(pages: [Page], page_width: Size, scale: Scale) {
 }
 
 fn caption(page: Page) {
-  (mark, verdict, style) = match page.outcome {
-    :no_order => ("", wording.slab_summary(page.slab), Style {})
-    :fits(cut, _) => ("✓ ", wording.position(cut.panel, page.face), Style { color: :green })
-    :misfit(reason) => ("✗ ", "{reason.message}", Style { color: :red })
+  claim before ui.label(content, _, _, _, _) { content.ends_with(page.title()) }
+  claim before ui.text(content, _, _, _) { content == page.verdict() }
+
+  (mark, style) = match page.outcome {
+    :no_order => ("", Style {})
+    :fits(_, _) => ("✓ ", Style { color: :green })
+    :misfit(_) => ("✗ ", Style { color: :red })
   }
 
   align: ui.Align = if page.is_left_page { :right } else { :left }
-  ui.label("{mark}{wording.slab_title(page.slab, page.face)}", Style { bold: true }, align)
-  ui.text(verdict, style, align)
+  ui.label("{mark}{page.title()}", Style { bold: true }, align)
+  ui.text(page.verdict(), style, align)
 }
 
 fn legend() {

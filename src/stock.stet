@@ -24,6 +24,12 @@ pub data Slab {
 
 pub fn Slab.outline(self) -> Rect { Rect { left: 0, bottom: 0, right: @length, top: @height } }
 
+// Where a column of millimetres lies in the stone, if it's `across` from the left for someone who's
+// looking at this face.
+pub spec fn in_stone(slab: Slab, face: Face, across: Int) -> Int {
+  if face is :front { across } else { slab.length - 1 - across }
+}
+
 // Returns what's left after trimming, if anything is.
 pub fn Slab.trimmed(self) -> Rect? { Rect.between(@trim, @trim, @length - @trim, @height - @trim) }
 

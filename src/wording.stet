@@ -1,8 +1,7 @@
-// How orders, blocks and cuts are put into words.
-import ./geometry { Rect }
+// How orders, blocks and slabs are put into words.
 import ./order { Order }
 import ./search { Stack }
-import ./stock { Block, Face, Slab }
+import ./stock { Block, Slab }
 import ./survey { Finding }
 
 pub fn order_summary(order: Order) -> Text {
@@ -38,17 +37,6 @@ pub fn block_title(block: Block, findings: [Finding], order: Order?) -> Text {
   "Block {name}: {count}"
 }
 
-pub fn slab_title(slab: Slab, face: Face) -> Text {
-  "Slab {slab.number}, {face.name}, {slab.length} × {slab.height}"
-}
-
 pub fn slab_summary(slab: Slab) -> Text {
   "{slab.flaws.size.with_noun("flaw", "flaws")}, {slab.veins.name} veins"
-}
-
-// Where to mark the panel on this face, from the untrimmed edges. The edge that's on the left from
-// the front is on the right from the back.
-pub fn position(panel: Rect, face: Face) -> Text {
-  edge = if face is :front { "left" } else { "right" }
-  "{panel.left}–{panel.right} from {edge}, {panel.bottom}–{panel.top} up"
 }
