@@ -94,7 +94,7 @@ spec fn is_marked(marks: Marks, slab: Slab, across: Int, up: Int) -> Bool {
 pub spec fn directs_to(text: [u8], slab: Slab, face: Face, panel: Rect) -> Bool {
   any marks: Marks {
     spells(text, marks) and every across: Int, up: Int {
-      is_marked(marks, slab, across, up) == covers(panel, in_stone(slab, face, across), up)
+      is_marked(marks, slab, across, up) == covers(panel, in_stone(slab.length, face, across), up)
     }
   }
 }

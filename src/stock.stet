@@ -25,9 +25,9 @@ pub data Slab {
 pub fn Slab.outline(self) -> Rect { Rect { left: 0, bottom: 0, right: @length, top: @height } }
 
 // Where a column of millimetres lies in the stone, if it's `across` from the left for someone who's
-// looking at this face.
-pub spec fn in_stone(slab: Slab, face: Face, across: Int) -> Int {
-  if face is :front { across } else { slab.length - 1 - across }
+// looking at this face of a slab that's `span` long.
+pub spec fn in_stone(span: Int, face: Face, across: Int) -> Int {
+  if face is :front { across } else { span - 1 - across }
 }
 
 // Returns what's left after trimming, if anything is.

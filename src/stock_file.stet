@@ -4,6 +4,7 @@
 import csv
 import ./geometry { Distance, Rect, max_millimetres }
 import ./stock { Block, Face, Slab, SlabNumber, Veins }
+import ./stock_format { Row, is_blank, lists_flaws, marks_flaw }
 
 const required_columns: List<Text> = ["block", "slab", "length", "height", "veins", "trim", "flaws"]
 const optional_columns: List<Text> = ["stone", "face"]
@@ -72,6 +73,8 @@ fn add_row(edit partials: Map<Text, PartialBlock>, reader: csv.Reader) {
 }
 
 fn read_slab(reader: csv.Reader) -> Slab {
+  claim if succeeds { row_at(reader).describes(result) }
+
   number = cell(reader, "slab").parse_digits(10)
     else fail mistake(reader, "slab has to be a whole number, for its place in the sawing order")
   veins = Veins.from_name(cell(reader, "veins").lower_ascii())
@@ -80,14 +83,32 @@ fn read_slab(reader: csv.Reader) -> Slab {
   height = millimetres(reader, "height", least: 1)
   trim = millimetres(reader, "trim", least: 0)
 
-  var slab = Slab { number, length, height, veins, trim, flaws: [], measured_on: read_face(reader) }
-  for entry in cell(reader, "flaws").split(';') {
-    if entry.is_blank() { continue }
-    flaw = read_flaw(reader, entry.trim(), slab.outline())
-    slab.flaws.push(if slab.measured_on is :back { flaw.mirrored(length) } else { flaw })
+  bare = Slab { number, length, height, veins, trim, flaws: [], measured_on: read_face(reader) }
+  Slab { ..bare, flaws: read_flaws(reader, cell(reader, "flaws"), bare) }
+}
+
+// Returns the flaws as they're seen from the front.
+fn read_flaws(reader: csv.Reader, entries: Str, slab: Slab) -> List<Rect> {
+  claim if succeeds { lists_flaws(entries, slab.length, slab.measured_on, result) }
+
+  var flaws = List<Rect>()
+  spec all = entries.parts(';')
+  for entry in entries.split(';') {
+    invariant _rest.remaining().size <= all.size
+      and _rest.remaining() == all[all.size - _rest.remaining().size..]
+    invariant every at in 0..all.size - _rest.remaining().size {
+      is_blank(all[at])
+        or any flaw in flaws { marks_flaw(all[at], slab.length, slab.measured_on, flaw) }
+    }
+
+    invariant every flaw in flaws {
+      any written in all { marks_flaw(written, slab.length, slab.measured_on, flaw) }
+    }
+
+    if not entry.is_blank() { flaws.push(read_flaw(reader, entry, slab)) }
   }
 
-  slab
+  flaws
 }
 
 fn read_face(reader: csv.Reader) -> Face {
@@ -96,20 +117,34 @@ fn read_face(reader: csv.Reader) -> Face {
   Face.from_name(name) else fail mistake(reader, "face has to be front or back")
 }
 
-fn read_flaw(reader: csv.Reader, entry: Str, outline: Rect) -> Rect {
-  [some(left), some(bottom), some(length), some(height)] = entry.words().map(distance)
-    else fail mistake(
-      reader,
-      "the flaw \"{entry}\" isn't four whole numbers: left bottom length height",
-    )
+fn read_flaw(reader: csv.Reader, written: Str, slab: Slab) -> Rect {
+  claim if succeeds { marks_flaw(written, slab.length, slab.measured_on, result) }
+
+  entry = written.trim()
+  [some(left), some(bottom), some(length), some(height)] = distances(entry) else fail mistake(
+    reader,
+    "the flaw \"{entry}\" isn't four whole numbers: left bottom length height",
+  )
 
   if length == 0 or height == 0 {
     fail mistake(reader, "the flaw \"{entry}\" has to be at least 1 mm each way")
   }
 
   flaw = Rect.between(left, bottom, left + length, bottom + height)
-  if flaw is some(marked) and outline.contains(marked) { return marked }
+  if flaw is some(marked) and slab.outline().contains(marked) {
+    return if slab.measured_on is :back { marked.mirrored(slab.length) } else { marked }
+  }
+
   fail mistake(reader, "the flaw \"{entry}\" reaches outside its slab")
+}
+
+fn distances(entry: Str) -> List<Distance?> {
+  claim result.size == entry.word_list().size
+  claim every at, word in entry.word_list() {
+    if result[at] is some(number) { parsed_int(word) == number }
+  }
+
+  entry.words().map(distance)
 }
 
 fn millimetres(reader: csv.Reader, column: Str, least: Distance) -> Distance {
@@ -118,9 +153,19 @@ fn millimetres(reader: csv.Reader, column: Str, least: Distance) -> Distance {
   fail mistake(reader, "{column} has to be a whole number of millimetres, from {range}")
 }
 
-fn distance(digits: Str) -> Distance? { Distance.of(try digits.parse_digits(10)) }
+fn distance(digits: Str) -> Distance? {
+  claim if result is some(number) { parsed_int(digits) == number }
+
+  Distance.of(try digits.parse_digits(10))
+}
 
 // An optional column that's left out reads as blank.
-fn cell(reader: csv.Reader, column: Str) -> Text { (reader.get(column) else "").trim() }
+fn cell(reader: csv.Reader, column: Str) -> Text {
+  claim result == row_at(reader).cell(column)
+
+  (reader.get(column) else "").trim()
+}
+
+spec fn row_at(reader: csv.Reader) -> Row { Row { columns: reader.names, cells: reader.row } }
 
 fn mistake(reader: csv.Reader, message: Str) -> Mistake { Mistake { line: reader.line, message } }

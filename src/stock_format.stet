@@ -1,0 +1,52 @@
+// What a stock file means, as README.md describes it. Only stock_file's claims use this, and it
+// shares no code with that module.
+import ./geometry { Rect, covers }
+import ./stock { Face, Slab, in_stone }
+
+pub spec data Row { columns: List<List<u8>>, cells: List<List<u8>> }
+
+// A column that's left out reads as blank.
+pub spec fn Row.cell(self, column: [u8]) -> [u8] {
+  at = @columns.find_where(name => name == column) else return ""
+  cell = @cells.get(at) else return ""
+  cell.trim()
+}
+
+pub spec fn is_blank(text: [u8]) -> Bool {
+  every code in utf8_chars(text) { is_blank_char(code) }
+}
+
+// Whether the entry is "left bottom length height", and `flaw` is just the stone that this covers
+// for someone who's looking at this face of a slab that's `span` long.
+pub spec fn marks_flaw(entry: [u8], span: Int, face: Face, flaw: Rect) -> Bool {
+  opaque
+  [first, second, third, fourth] = entry.trim().word_list() else return false
+  (some(left), some(bottom)) = (parsed_int(first), parsed_int(second)) else return false
+  (some(length), some(height)) = (parsed_int(third), parsed_int(fourth)) else return false
+  every across: Int, up: Int {
+    (left <= across < left + length and bottom <= up < bottom + height)
+      == covers(flaw, in_stone(span, face, across), up)
+  }
+}
+
+// Whether `flaws` has each flaw that the cell lists, and no other.
+pub spec fn lists_flaws(cell: [u8], span: Int, face: Face, flaws: [Rect]) -> Bool {
+  every entry in cell.parts(';') {
+    is_blank(entry) or any flaw in flaws { marks_flaw(entry, span, face, flaw) }
+  }
+    and every flaw in flaws {
+      any entry in cell.parts(';') { marks_flaw(entry, span, face, flaw) }
+    }
+}
+
+pub spec fn Row.describes(self, slab: Slab) -> Bool {
+  opaque
+  face = @cell("face").lower_ascii()
+  parsed_int(@cell("slab")) == slab.number
+    and parsed_int(@cell("length")) == slab.length
+    and parsed_int(@cell("height")) == slab.height
+    and parsed_int(@cell("trim")) == slab.trim
+    and @cell("veins").lower_ascii() == slab.veins.name
+    and (face == slab.measured_on.name or (face == "" and slab.measured_on is :front))
+    and lists_flaws(@cell("flaws"), slab.length, slab.measured_on, slab.flaws)
+}
