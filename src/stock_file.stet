@@ -4,7 +4,9 @@
 import csv
 import ./geometry { Distance, Rect, max_millimetres }
 import ./stock { Block, Face, Slab, SlabNumber, Veins }
-import ./stock_format { Row, is_blank, lists_flaws, marks_flaw }
+import ./stock_format {
+  Row, are_the_columns, is_blank, is_stock_in, is_stock_of, lists_flaws, marks_flaw,
+}
 
 const required_columns: List<Text> = ["block", "slab", "length", "height", "veins", "trim", "flaws"]
 const optional_columns: List<Text> = ["stone", "face"]
@@ -14,26 +16,93 @@ pub data Mistake { line: Size, message: Text }
 // A block whose rows are still being read. They may come in any order.
 data PartialBlock { stone: Text, slabs: Map<SlabNumber, Slab> = Map() }
 
+type PartialStock {
+  blocks: Map<Text, PartialBlock> = Map(),
+  rows: ProofOnly<List<Row>> = proof_only([]),  // those that have been read
+}
+  claim holds_rows(@blocks, @rows)
+
+// Whether the blocks hold just the slabs that the rows describe.
+spec fn holds_rows(blocks: Map<Text, PartialBlock>, rows: [Row]) -> Bool {
+  every row in rows {
+    row.is_blank() or any name, block in blocks {
+      any _, slab in block.slabs { row.is_for(name, block.stone, slab) }
+    }
+  }
+    and every name, block in blocks {
+      every _, slab in block.slabs {
+        any row in rows { row.is_for(name, block.stone, slab) }
+      }
+    }
+}
+
 // Returns the blocks in the order that they first appear.
 pub fn parse(text: Str) -> List<Block> {
-  read_blocks(text) catch csv.ParseError(problem) {
+  claim if succeeds { is_stock_in(result, text, separator_of(text)) }
+
+  read_blocks(text, separator_of(text)) catch csv.ParseError(problem) {
     fail Mistake { line: problem.line, message: "{problem.kind.message()}" }
   }
 }
 
-fn read_blocks(text: Str) -> List<Block> {
-  // Only the header shows the separator, since a list of flaws has semicolons of its own.
+// Only the header shows the separator, since a list of flaws has semicolons of its own.
+fn separator_of(text: Str) -> csv.Separator {
   (header, _) = text.trim_start().cut('\n')
-  var reader = csv.named_reader(text, csv.guess_separator(header))
+  csv.guess_separator(header)
+}
+
+fn read_blocks(text: Str, separator: csv.Separator) -> List<Block> {
+  claim if succeeds { is_stock_in(result, text, separator) }
+
+  var reader = csv.named_reader(text, separator)
+  proof csv.table_splits_at_first_record(reader.names, csv.without_bom(text, true), separator)
+  spec table = csv.table_of(csv.without_bom(text, true), separator)
+  spec written = reader.names
   reader.rename_columns(name => name.trim().lower_ascii())
   check_columns(reader)
+  prove table.size > 0 and table[1..] == csv.table_of(reader.remaining(), separator)
+  prove written == table[0]
+  prove reader.names == written.map(name => name.trim().lower_ascii())
+  prove are_the_columns(reader.names)
+  prove rows_left(reader) == table[1..].map(cells => Row { columns: reader.names, cells })
+  read_rows(edit reader)
+}
 
-  var partials = Map<Text, PartialBlock>()
-  while reader.next() {
-    if not reader.row.all(content => content.is_blank()) { add_row(edit partials, reader) }
+spec fn rows_left(reader: csv.Reader) -> [Row] {
+  csv.table_of(reader.remaining(), reader.separator_byte())
+    .map(cells => Row { columns: reader.names, cells })
+}
+
+fn read_rows(edit reader: csv.Reader) -> List<Block> {
+  proved require not reader.is_exact()
+  claim if succeeds { is_stock_of(result, rows_left(old reader)) }
+
+  var stock = PartialStock {}
+  while next_row(edit reader) {
+    invariant not reader.is_exact() and stock.rows + rows_left(reader) == rows_left(old reader)
+
+    stock.add_row(reader)
   }
 
-  partials.map((name, partial) => Block {
+  stock.finished()
+}
+
+fn next_row(edit reader: csv.Reader) -> Bool {
+  proved require not reader.is_exact()
+  claim not reader.is_exact()
+  claim if succeeds and result {
+    rows_left(old reader) == [row_at(reader)] + rows_left(reader)
+  }
+
+  claim if succeeds and not result { rows_left(old reader).size == 0 }
+
+  reader.next()
+}
+
+fn PartialStock.finished(self) -> List<Block> {
+  claim is_stock_of(result, @rows)
+
+  @blocks.map((name, partial) => Block {
     name,
     stone: partial.stone,
     slabs: partial.slabs.values().sorted_by(slab => slab.number),
@@ -54,13 +123,20 @@ fn check_columns(reader: csv.Reader) {
   }
 }
 
-fn add_row(edit partials: Map<Text, PartialBlock>, reader: csv.Reader) {
+fn PartialStock.add_row(edit self, reader: csv.Reader) {
+  claim if succeeds { @rows == old @rows + [row_at(reader)] }
+
+  if reader.row.all(content => content.is_blank()) {
+    @rows = proof_only(@rows + [row_at(reader)])
+    return
+  }
+
   name = cell(reader, "block")
   if name.is_empty() { fail mistake(reader, "the block has no name") }
   stone = cell(reader, "stone")
   slab = read_slab(reader)
 
-  edit partial = partials.get_or_insert(name, PartialBlock { stone })
+  edit partial = @blocks.get_or_insert(name, PartialBlock { stone })
   if partial.stone != stone {
     fail mistake(reader, "block {name} is \"{stone}\" here, but was \"{partial.stone}\" above")
   }
@@ -70,6 +146,7 @@ fn add_row(edit partials: Map<Text, PartialBlock>, reader: csv.Reader) {
   }
 
   partial.slabs[slab.number] = slab
+  @rows = proof_only(@rows + [row_at(reader)])
 }
 
 fn read_slab(reader: csv.Reader) -> Slab {

@@ -1,7 +1,8 @@
 // What a stock file means, as README.md describes it. Only stock_file's claims use this, and it
 // shares no code with that module.
+import csv
 import ./geometry { Rect, covers }
-import ./stock { Face, Slab, in_stone }
+import ./stock { Block, Face, Slab, in_stone }
 
 pub spec data Row { columns: List<List<u8>>, cells: List<List<u8>> }
 
@@ -49,4 +50,49 @@ pub spec fn Row.describes(self, slab: Slab) -> Bool {
     and @cell("veins").lower_ascii() == slab.veins.name
     and (face == slab.measured_on.name or (face == "" and slab.measured_on is :front))
     and lists_flaws(@cell("flaws"), slab.length, slab.measured_on, slab.flaws)
+}
+
+// Whether the header has each column that's needed, none twice, and none that would go unread.
+pub spec fn are_the_columns(columns: [List<u8>]) -> Bool {
+  needed = ["block", "slab", "length", "height", "veins", "trim", "flaws"]
+  every name in needed { columns.has(name) }
+    and every name in columns { needed.has(name) or name == "stone" or name == "face" }
+    and every later in 0..columns.size {
+      every earlier in 0..later { columns[earlier] != columns[later] }
+    }
+}
+
+pub spec fn Row.is_blank(self) -> Bool {
+  every cell in @cells { is_blank(cell) }
+}
+
+// Whether the row is for this slab, in a block with this name and stone.
+pub spec fn Row.is_for(self, name: [u8], stone: [u8], slab: Slab) -> Bool {
+  opaque
+  @cell("block") == name and @cell("stone") == stone and @describes(slab)
+}
+
+// Whether each row is a slab of the block that it names, each slab is from such a row, and no block
+// is split in two.
+pub spec fn is_stock_of(blocks: [Block], rows: [Row]) -> Bool {
+  every row in rows {
+    row.is_blank() or any block in blocks {
+      any slab in block.slabs { row.is_for(block.name, block.stone, slab) }
+    }
+  }
+    and every block in blocks {
+      every slab in block.slabs {
+        any row in rows { row.is_for(block.name, block.stone, slab) }
+      }
+    }
+    and every later in 0..blocks.size {
+      every earlier in 0..later { blocks[earlier].name != blocks[later].name }
+    }
+}
+
+pub spec fn is_stock_in(blocks: [Block], text: [u8], separator: u8) -> Bool {
+  table = csv.table_of(csv.without_bom(text, true), separator)
+  header = table.first() else return false
+  columns = header.map(name => name.trim().lower_ascii())
+  are_the_columns(columns) and is_stock_of(blocks, table[1..].map(cells => Row { columns, cells }))
 }
