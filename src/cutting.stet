@@ -27,6 +27,10 @@ pub spec fn can_cut_all(stack: [Slab], order: Order, lay: Lay, panel: Rect) -> B
 
 pub data Cut { lay: Lay, panel: Rect }
 
+spec fn is_no_further(panel: Rect, other: Rect) -> Bool {
+  panel.left < other.left or (panel.left == other.left and panel.bottom <= other.bottom)
+}
+
 // Proposes a place for the panel. It's the one that's furthest left, and then lowest, so that the
 // offcut tends to stay in one piece.
 pub fn propose_cut(stack: [Slab], order: Order) -> Cut? {
@@ -38,6 +42,14 @@ pub fn propose_cut(stack: [Slab], order: Order) -> Cut? {
     }
   }
 
+  // It lies flat if it can, and no other place for it is further left, or as far left and lower.
+  claim every panel: Rect {
+    if result is some(cut) {
+      (cut.lay is :flat or not can_cut_all(stack, order, :flat, panel))
+        and if can_cut_all(stack, order, cut.lay, panel) { is_no_further(cut.panel, panel) }
+    }
+  }
+
   cut_with_lay(stack, order, :flat) else cut_with_lay(stack, order, :upright)
 }
 
@@ -46,6 +58,13 @@ fn cut_with_lay(stack: [Slab], order: Order, lay: Lay) -> Cut? {
   claim if result is some(cut) { can_cut_all(stack, order, cut.lay, cut.panel) }
   claim if result is none {
     every panel: Rect { not can_cut_all(stack, order, lay, panel) }
+  }
+
+  claim every panel: Rect {
+    if result is some(cut) {
+      cut.lay == lay
+        and if can_cut_all(stack, order, lay, panel) { is_no_further(cut.panel, panel) }
+    }
   }
 
   areas = usable_areas(stack, order, lay)
@@ -106,13 +125,18 @@ fn shared_bounds(stack: [Slab]) -> Rect? {
 
 fn all_flaws(stack: [Slab]) -> List<Rect> { stack.flat_map(slab => slab.flaws) }
 
+// Whether this square millimetre is on the slab, and isn't flawed or trimmed away.
+spec fn is_sound_at(slab: Slab, x: Int, y: Int) -> Bool {
+  min(min(x, slab.length - 1 - x), min(y, slab.height - 1 - y)) >= slab.trim
+    and every flaw in slab.flaws { not covers(flaw, x, y) }
+}
+
 // The harm that must never happen, in words that share nothing with `can_cut`: no square millimetre
 // of a proposed panel is flawed, trimmed away or off the slab.
 pub proof fn every_millimetre_is_sound(stack: [Slab], order: Order, slab: Slab, x: Int, y: Int) {
   require stack.has(slab)
   claim if propose_cut(stack, order) is some(cut) and covers(cut.panel, x, y) {
-    min(min(x, slab.length - 1 - x), min(y, slab.height - 1 - y)) >= slab.trim
-      and every flaw in slab.flaws { not covers(flaw, x, y) }
+    is_sound_at(slab, x, y)
   }
 }
 
@@ -127,15 +151,42 @@ spec fn follows_veins(panel: Rect, slab: Slab, along: Int, across: Int) -> Bool 
   }
 }
 
+spec fn is_as_ordered(panel: Rect, slab: Slab, order: Order) -> Bool {
+  sides = (panel.right - panel.left, panel.top - panel.bottom)
+  match order.direction {
+    :lengthwise => follows_veins(panel, slab, order.length, order.width)
+    :crosswise => follows_veins(panel, slab, order.width, order.length)
+    :either => sides == (order.length, order.width) or sides == (order.width, order.length)
+  }
+}
+
 // Nor does the customer get another size, or veins that run the wrong way.
 pub proof fn the_panel_is_as_ordered(stack: [Slab], order: Order, slab: Slab) {
   require stack.has(slab)
-  claim if propose_cut(stack, order) is some(cut) {
-    sides = (cut.panel.right - cut.panel.left, cut.panel.top - cut.panel.bottom)
-    match order.direction {
-      :lengthwise => follows_veins(cut.panel, slab, order.length, order.width)
-      :crosswise => follows_veins(cut.panel, slab, order.width, order.length)
-      :either => sides == (order.length, order.width) or sides == (order.width, order.length)
+  claim if propose_cut(stack, order) is some(cut) { is_as_ordered(cut.panel, slab, order) }
+}
+
+// Nor is a sale lost because `can_cut` asks too much. It allows just the panels that the customer
+// would accept, so the claims that nothing is missed can be read in those words too.
+pub proof fn the_rule_is_exact(slab: Slab, order: Order, panel: Rect) {
+  claim (any lay: Lay { can_cut(slab, order, lay, panel) })
+    == (is_as_ordered(panel, slab, order) and every x: Int, y: Int {
+      if covers(panel, x, y) { is_sound_at(slab, x, y) }
+    })
+
+  if every x: Int, y: Int {
+    if covers(panel, x, y) { is_sound_at(slab, x, y) }
+  } {
+    prove is_sound_at(slab, panel.left, panel.bottom)
+      and is_sound_at(slab, panel.right - 1, panel.top - 1)
+    prove every flaw in slab.flaws { not panel.overlaps(flaw) } by {
+      spec x = max(panel.left, flaw.left)
+      spec y = max(panel.bottom, flaw.bottom)
+      prove if covers(panel, x, y) { is_sound_at(slab, x, y) }
+    }
+
+    prove if is_as_ordered(panel, slab, order) {
+      can_cut(slab, order, :flat, panel) or can_cut(slab, order, :upright, panel)
     }
   }
 }
