@@ -1,4 +1,5 @@
 import ./fixtures { rect, slab_with }
+import ./model { Sketch, Sketches, file_of, table_of, without_repeats }
 
 const header = "block,slab,length,height,veins,trim,flaws\n"
 
@@ -85,6 +86,62 @@ test "any flaws that are written are read back" (flaws: List<Rect>) {
 
   row = "A,1,{max_millimetres},{max_millimetres},diagonal,0,{entries.join(";")}"
   expect parse(header + row)[0].slabs[0].flaws == flaws
+}
+
+fn expect_slab(slab: Slab, sketch: Sketch) {
+  expect slab.number == sketch.number
+    and slab.length == sketch.length
+    and slab.height == sketch.height
+  expect slab.veins == sketch.veins and slab.trim == sketch.trim and slab.measured_on == sketch.face
+  expect slab.flaws.size == sketch.marks.size
+  for x in 0..sketch.length {
+    for y in 0..sketch.height {
+      is_flawed =
+        slab.flaws.any(flaw => flaw.left <= x < flaw.right and flaw.bottom <= y < flaw.top)
+      expect is_flawed == sketch.is_flawed(x, y)
+    }
+  }
+}
+
+type Separator = comma | semicolon | tab
+
+// The claims would still hold if every file were refused.
+test "any stock is accepted, with its rows and columns in any order" (
+  drawn: Sketches,
+  ranks: [u8; 9],
+  separator: Separator,
+) {
+  sketches = without_repeats(drawn)
+  columns = List.filled_by(9, at => at).sorted_by(at => ranks[at])
+  lines = table_of(sketches).map(cells => {
+    columns.map(at => "\"{cells[at]}\"").join([",", ";", "\t"][Int(separator)])
+  })
+
+  var names = List<Text>()
+  for sketch in sketches { names.push_unique(sketch.block.name) }
+
+  blocks = parse(lines.join("\n"))
+  expect blocks.map(block => block.name) == names
+  for block in blocks {
+    sawn =
+      sketches.filter(sketch => sketch.block.name == block.name).sorted_by(sketch => sketch.number)
+    expect block.stone == "stone-{block.name}" and block.slabs.size == sawn.size
+    for at, slab in block.slabs { expect_slab(slab, sawn[at]) }
+  }
+}
+
+test "a slab that's given twice is refused, even if the rows agree" (
+  sketch: Sketch,
+  others: Sketches,
+) {
+  sketches = without_repeats([sketch] + others)
+  expect complaint(file_of(sketches + [sketch]))
+    == "{sketches.size + 2}: block {sketch.block.name} already has a slab {sketch.number}"
+}
+
+test "a second column of flaws is refused, however it's spelled" {
+  text = each("flaws,", " Flaws,") + header + "1 1 1 1,A,1,9,9,vertical,0,"
+  expect parse(text) fails Mistake { line: 1, .. }
 }
 
 test "no text makes it panic" (text: Text) {
