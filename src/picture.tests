@@ -1,5 +1,7 @@
 import ./fixtures { block_of, one_panel, rect, slab_with }
+import ./model { Sketch, Wish, file_of, places }
 import ./order { Order }
+import ./stock_file
 import ./survey { survey }
 
 fn lines_of(slab: Slab, order: Order?, scale: Scale, face: Face) -> List<Text> {
@@ -65,4 +67,57 @@ test "any slab fits its room, and shows its smallest flaw" (
   size = size_of(slab, scale)
   expect size.0 <= columns and size.1 <= rows
   expect lines_of(slab, order, scale, face).join("").count("╳") == 1
+}
+
+type Coarseness = Int where 1 <= it <= 3
+
+// The squares of kept stone that a cell shows. The first row and column are the margin.
+fn squares_in(sketch: Sketch, scale: Scale, column: Int, row: Int) -> List<(Int, Int)> {
+  var squares = List<(Int, Int)>()
+  for x in (column - 1) * scale..column * scale {
+    for y in (row - 1) * 2 * scale..row * 2 * scale {
+      if sketch.is_kept(x, y) { squares.push((x, y)) }
+    }
+  }
+
+  squares
+}
+
+test "each cell shows what's in its stone" (
+  sketch: Sketch,
+  wish: Wish,
+  scale: Coarseness,
+  face: Face,
+) {
+  block = stock_file.parse(file_of([sketch]))[0]
+  order = one_panel(wish.length, wish.width, wish.direction)
+  panels = places([sketch], wish)
+  proposed = if survey(block, order)[0].outcome is :fits(cut, _) {
+    cut.panel
+  } else {
+    rect(90, 90, 91, 91)
+  }
+
+  frame = draw(block.slabs[0], survey(block, order)[0].outcome, scale, face)
+  lines = frame.text().lines().map(line => "{line}")
+  for row in 0..frame.rows {
+    // Blank cells at the ends are left out of the text.
+    glyphs = (lines.get(frame.rows - 1 - row) else "").pad_end(frame.columns).char_list()
+    for column in 0..frame.columns {
+      glyph = glyphs[if face is :back { frame.columns - 1 - column } else { column }]
+      squares = squares_in(sketch, scale, column, row)
+      is_panel = glyph is '═' | '║' | '#'
+      if squares.is_empty() {
+        expect glyph is '░' | '╳' | ' '
+        continue
+      }
+
+      is_flawed = squares.any(((x, y)) => sketch.is_flawed(x, y))
+      is_usable = squares.any(((x, y)) => panels.any(panel => panel.has(x, y)))
+      in_panel = squares.count(((x, y)) => proposed.overlaps(rect(x, y, x + 1, y + 1)))
+      expect glyph != '░' and (glyph == '╳') == is_flawed
+      expect (is_panel or glyph == '·') == (is_usable and not is_flawed)
+      expect if is_panel { in_panel > 0 } else { in_panel < squares.size }
+    }
+  }
 }
