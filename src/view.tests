@@ -1,6 +1,5 @@
-// A Session runs the view with no terminal.
 import extra/tui { Frame }
-import ./stock_file
+import ./session { frame_of }
 
 const down = "\x1b[B"
 const end = "\x1b[F"
@@ -19,15 +18,8 @@ const stock_text = """
   C,Verde,7,2200,1400,horizontal,20,
   """
 
-fn render(edit session: ui.Session, edit app: App) -> Frame {
-  session.render((edit provider) => with ui.View = edit provider { show(edit app) })
-}
-
 fn frame_after(keys: Str, size: (Int, Int) = (80, 24), stock: Str = stock_text) -> Frame {
-  var app = App.new(stock_file.parse(stock)), session = ui.Session.new(size)
-  _ = render(edit session, edit app)
-  session.send_keys(keys, uses_alt: false)
-  render(edit session, edit app)
+  frame_of(stock, keys, size)
 }
 
 fn screen_after(keys: Str) -> Text { frame_after(keys).text() }
