@@ -141,3 +141,28 @@ test "no keys or screen size make it panic" (presses: List<Press>, columns: Side
   keys = ["1", "600", "x", "2000x600", "c", "v", "m", "\r", escape, backspace, down, end]
   _ = frame_after(presses.first_items(12).map(press => keys[press]).join(""), (columns, rows / 3))
 }
+
+test "scrolling reaches every slab of a large block" {
+  (mirror_key, face) = each(("", "front"), ("m", "back"))
+  var stock = "block,slab,length,height,veins,trim,flaws\n"
+  for number in 1..=10 { stock.add("A,{number},3000,1800,horizontal,50,\n") }
+
+  // Slab 12 suits no order, and comes last, in a row of its own.
+  stock.add("A,12,100,100,horizontal,0,\n")
+  var seen = ""
+  for presses in 0..=160 by 8 {
+    seen.add(frame_after("2000x600{mirror_key}\r{down.repeat(presses)}", stock: stock).text())
+  }
+
+  for number in 1..=9 { expect seen.contains("✓ Slab {number}, {face}") }
+  expect seen.contains("✓ Slab 10, front") and seen.contains("✗ Slab 12, front")
+}
+
+test "on a narrow screen, the numbers wrap and none is cut short" {
+  words = frame_after("2000x600\r", size: (each(24, 30, 40, 50, 60), 40))
+    .text()
+    .replace("–", " ")
+    .words()
+    .map(word => "{word}")
+  for word in ["910", "2910", "left,", "50", "650", "up"] { expect words.has(word) }
+}
