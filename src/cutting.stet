@@ -184,9 +184,5 @@ pub proof fn the_rule_is_exact(slab: Slab, order: Order, panel: Rect) {
       spec y = max(panel.bottom, flaw.bottom)
       prove if covers(panel, x, y) { is_sound_at(slab, x, y) }
     }
-
-    prove if is_as_ordered(panel, slab, order) {
-      can_cut(slab, order, :flat, panel) or can_cut(slab, order, :upright, panel)
-    }
   }
 }

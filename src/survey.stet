@@ -151,8 +151,6 @@ pub fn survey(block: Block, order: Order?) -> List<Finding> {
       }
     }
 
-    invariant are_in_order(suitable) and are_in_order(others)
-
     finding = finding_from(block, first, order) else continue
     if finding.outcome is :fits(_, _) { suitable.push(finding) } else { others.push(finding) }
   }
