@@ -5,7 +5,7 @@ import csv
 import ./geometry { Distance, Rect, max_millimetres }
 import ./stock { Block, Face, Slab, SlabNumber, Veins }
 import ./stock_format {
-  Row, are_the_columns, is_blank, is_stock_in, is_stock_of, lists_flaws, marks_flaw,
+  Row, are_the_columns, are_whole, is_blank, is_stock_in, is_stock_of, lists_flaws, marks_flaw,
 }
 
 const required_columns: List<Text> = ["block", "slab", "length", "height", "veins", "trim", "flaws"]
@@ -69,18 +69,24 @@ fn read_blocks(text: Str, separator: csv.Separator) -> List<Block> {
   read_rows(edit reader)
 }
 
+// Whether the reader has read the header, and skips empty lines.
+spec fn has_header(reader: csv.Reader) -> Bool { reader.names.size > 0 and not reader.is_exact() }
+
 spec fn rows_left(reader: csv.Reader) -> [Row] {
   csv.table_of(reader.remaining(), reader.separator_byte())
     .map(cells => Row { columns: reader.names, cells })
 }
 
 fn read_rows(edit reader: csv.Reader) -> List<Block> {
-  proved require not reader.is_exact()
-  claim if succeeds { is_stock_of(result, rows_left(old reader)) }
+  proved require has_header(reader)
+  claim if succeeds {
+    are_whole(rows_left(old reader)) and is_stock_of(result, rows_left(old reader))
+  }
 
   var stock = PartialStock {}
   while next_row(edit reader) {
-    invariant not reader.is_exact() and stock.rows + rows_left(reader) == rows_left(old reader)
+    invariant has_header(reader) and stock.rows + rows_left(reader) == rows_left(old reader)
+    invariant are_whole(stock.rows)
 
     stock.add_row(reader)
   }
@@ -89,10 +95,11 @@ fn read_rows(edit reader: csv.Reader) -> List<Block> {
 }
 
 fn next_row(edit reader: csv.Reader) -> Bool {
-  proved require not reader.is_exact()
-  claim not reader.is_exact()
+  proved require has_header(reader)
+  claim has_header(reader)
   claim if succeeds and result {
     rows_left(old reader) == [row_at(reader)] + rows_left(reader)
+      and reader.row.size == reader.names.size
   }
 
   claim if succeeds and not result { rows_left(old reader).size == 0 }

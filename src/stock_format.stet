@@ -62,6 +62,11 @@ pub spec fn are_the_columns(columns: [List<u8>]) -> Bool {
     }
 }
 
+// A short row may have lost its flaws, and a long one may have flaws that would go unread.
+pub spec fn are_whole(rows: [Row]) -> Bool {
+  every row in rows { row.cells.size == row.columns.size }
+}
+
 pub spec fn Row.is_blank(self) -> Bool {
   every cell in @cells { is_blank(cell) }
 }
@@ -94,5 +99,6 @@ pub spec fn is_stock_in(blocks: [Block], text: [u8], separator: u8) -> Bool {
   table = csv.table_of(csv.without_bom(text, true), separator)
   header = table.first() else return false
   columns = header.map(name => name.trim().lower_ascii())
-  are_the_columns(columns) and is_stock_of(blocks, table[1..].map(cells => Row { columns, cells }))
+  rows = table[1..].map(cells => Row { columns, cells })
+  are_the_columns(columns) and are_whole(rows) and is_stock_of(blocks, rows)
 }
