@@ -11,6 +11,8 @@
   flaw is taken to go right through its slab.
 - **Should a panel keep a distance from a flaw?** It may touch a flaw or the trim. To leave room for
   the saw, mark the flaw larger.
+- **Must a stock file end in a line break?** It needn't, since some spreadsheets write none. So a file
+  that was cut short in its last row's flaws may still be valid, and then has fewer or smaller flaws.
 
 ## Rules that must always hold
 1. A proposed panel never overlaps a flaw.
@@ -21,6 +23,10 @@
 5. I never lose a sale: if a slab or a pair can give the panel, its block is listed.
 6. What's highlighted as usable is just the stone that the panel could be cut from.
 7. A mistake in the stock file is reported, and never read as flawless stone.
+8. An open block shows as suitable just the slabs or pairs that the list offers.
+9. The numbers above a picture mark the proposed panel, on the face and from the edge that they name.
+10. Each row of the stock file is a slab of its own block, with its flaws at their place in the stone,
+    whichever face I measured them on.
 
 ## Other rules that a user would notice
 - An order is for one panel or one pair. The pairs that are listed are alternatives, so 1+2 and 2+3
@@ -36,8 +42,9 @@
 - A pair shows the earlier slab's back beside the later one's front. A slab by itself shows the face
   that it was measured on.
 - In a picture, a flaw takes every cell that it touches, and so may hide a panel smaller than a cell.
+  Any other cell is highlighted if some of its stone is usable.
 - Block names are compared exactly, apart from spaces at their ends, so `a1` and `A1` never pair.
-- The stock file may be separated by commas, semicolons or tabs. It's refused for an unknown column,
-  a slab number that's repeated in a block, a block with two stones, or a flaw that has no area or
-  reaches outside its slab.
+- The stock file may be separated by commas, semicolons, tabs or bars. It's refused for an unknown
+  column, a slab number that's repeated in a block, a block with two stones, or a flaw that has no
+  area or reaches outside its slab.
 - No length may be over 1,000,000,000 mm.

@@ -61,20 +61,44 @@ It's CSV in UTF-8, with a row for each slab, in any order. Lengths are whole mil
 If the file has a mistake, the program names its line and doesn't start.
 
 ## What's proved
+For any stock file that's accepted:
+- Each row that isn't blank becomes a slab of the block that it names, with its own number, size,
+  trim, veins and face. There are no other slabs, and no block is split in two.
+- A slab has just the flaws that its row lists. Each is at its place in the stone, whichever face it
+  was measured on.
+- No column is missing, repeated or unknown, and no row has a cell too few or too many.
+
 For any slabs that have been loaded, and any order:
 - A proposed panel has the ordered size, overlaps no flaw and no trimmed edge, and is never turned
-  against the requested veins.
+  against the requested veins. It lies flat if it can, as far left as it can go, and then as low.
 - A mirrored pair comes from two consecutively numbered slabs of one block, and is one rectangle
   that's good in both.
 - The search misses nothing. It returns just the blocks that can fill the order, with every slab or
-  pair that can.
-- For each way of laying the panel, the usable areas cover just the stone that it could be cut from.
+  pair that has sound stone of that size, with the veins as ordered.
+- An open block counts just those slabs or pairs as suitable, so it agrees with the list. They come
+  first, every other slab follows, and the reason why one doesn't suit is true.
+- The usable stone that's handed to a picture is, to the millimetre, just what the panel could be cut
+  from, either way that it may lie.
+- A cutter who stands at the face that's named above a picture, and measures its numbers from the
+  named edge, marks just the proposed panel. That panel is good in the slab that's named. A pair is
+  captioned and drawn from the earlier slab's back and the later one's front.
 - The list and the open block are never left over from an earlier order.
 
+The proofs start from the file's text and the order that was read from the keys. They stop where
+text is handed to a widget, and a slab to the code that draws it. They rely on the claims of Stet's
+CSV reader, and are about calls that return, so they don't rule out a panic.
+
 ## What's only tested
-Reading the stock file (including which block a row joins, and its flaws), reading the typed size,
-the keys, the reasons why a slab doesn't suit, and all that's drawn or written on the screen. That a
-block's slabs are in sawing order is checked as it's loaded.
+- That a good file is accepted, that its separator is guessed, and that blocks keep the file's order.
+- That a repeated slab number, a nameless block or a flaw outside its slab is refused, and the line
+  and words of each complaint.
+- Reading the typed size, the keys, the selection and scrolling.
+- Turning millimetres into cells, and the layout: that each slab reaches the screen, with its
+  picture under its own caption. The same goes for the list's rows and all other wording.
+
+The pictures, the list and the suitable slabs' captions are compared with a slow model of the stone,
+from generated stock files to whole screens. That a block's slabs are in sawing order is checked as
+it's loaded.
 
 With 100,000 slabs of five flaws each, loading takes under 0.2 s and a key under 0.3 s. A tiny panel
 among very many flaws is slow: opening ten slabs of 5,000 flaws for a 1 mm panel takes about 13 s.

@@ -103,7 +103,7 @@ fn expect_slab(slab: Slab, sketch: Sketch) {
   }
 }
 
-type Separator = comma | semicolon | tab
+type Separator = comma | semicolon | tab | bar
 
 // The claims would still hold if every file were refused.
 test "any stock is accepted, with its rows and columns in any order" (
@@ -114,7 +114,7 @@ test "any stock is accepted, with its rows and columns in any order" (
   sketches = without_repeats(drawn)
   columns = List.filled_by(9, at => at).sorted_by(at => ranks[at])
   lines = table_of(sketches).map(cells => {
-    columns.map(at => "\"{cells[at]}\"").join([",", ";", "\t"][Int(separator)])
+    columns.map(at => "\"{cells[at]}\"").join([",", ";", "\t", "|"][Int(separator)])
   })
 
   var names = List<Text>()
