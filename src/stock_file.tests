@@ -147,3 +147,17 @@ test "a second column of flaws is refused, however it's spelled" {
 test "no text makes it panic" (text: Text) {
   _ = complaint(each("", header, header + "A,1,9,9,vertical,0,") + text)
 }
+
+test "ditto marks don't join two rows into one" {
+  (column, rows) = each(
+    ("stone", "B,\",1,9,9,vertical,0,4 0 1 9\nC,\",1,9,9,vertical,0,\n"),
+    ("block", "\",Nero,2,9,9,vertical,0,\n\",Nero,3,9,9,vertical,0,\n"),
+  )
+  text = header.replace("block,", "block,stone,") + "A,Nero,1,9,9,vertical,0,\n" + rows
+  expect complaint(text) == "3: {column} runs on into the next line, so look for a stray quote"
+}
+
+test "a cell may have a flaw on each of its lines" {
+  blocks = parse(header + "A,1,3000,1800,horizontal,50,\"1 2 3 4;\n5 6 7 8\"\n")
+  expect blocks[0].slabs == [slab_with([rect(1, 2, 4, 6), rect(5, 6, 12, 14)])]
+}
