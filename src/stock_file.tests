@@ -161,3 +161,25 @@ test "a cell may have a flaw on each of its lines" {
   blocks = parse(header + "A,1,3000,1800,horizontal,50,\"1 2 3 4;\n5 6 7 8\"\n")
   expect blocks[0].slabs == [slab_with([rect(1, 2, 4, 6), rect(5, 6, 12, 14)])]
 }
+
+type Slip = ditto | opening_quote | closing_quote | no_slip
+
+test "with stray quotes in any column, a file is refused or has a slab for each line" (
+  sketches: [Sketch; 3],
+  slips: [Slip; 3],
+) {
+  column = each(0..9)
+  var table = table_of(without_repeats(sketches))
+  for row in 1..table.size {
+    edit written = table[row][column]
+    written = match slips[row - 1] {
+      :ditto => "\""
+      :opening_quote => "\"{written}"
+      :closing_quote => "{written}\""
+      :no_slip => written
+    }
+  }
+
+  blocks = parse(table.map(cells => cells.join(",")).join("\n")) catch _ { return }
+  expect blocks.sum(block => block.slabs.size) == table.size - 1
+}
