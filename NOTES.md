@@ -47,4 +47,5 @@
 - The stock file may be separated by commas, semicolons, tabs or bars. It's refused for an unknown
   column, a slab number that's repeated in a block, a block with two stones, or a flaw that has no
   area or reaches outside its slab.
+- A block's or a stone's name can't have a line break, since that's how a stray quote shows.
 - No length may be over 1,000,000,000 mm.

@@ -139,9 +139,9 @@ fn PartialStock.add_row(edit self, reader: csv.Reader) {
     return
   }
 
-  name = cell(reader, "block")
+  name = read_name(reader, "block")
   if name.is_empty() { fail mistake(reader, "the block has no name") }
-  stone = cell(reader, "stone")
+  stone = read_name(reader, "stone")
   slab = read_slab(reader)
 
   edit partial = @blocks.get_or_insert(name, PartialBlock { stone })
@@ -155,6 +155,18 @@ fn PartialStock.add_row(edit self, reader: csv.Reader) {
 
   partial.slabs[slab.number] = slab
   @rows = proof_only(@rows + [row_at(reader)])
+}
+
+// Two stray quotes, such as ditto marks, make one cell of all that's between them. In any other
+// column that's unreadable, but a name could hide whole rows.
+fn read_name(reader: csv.Reader, column: Str) -> Text {
+  claim if succeeds { result == row_at(reader).cell(column) }
+
+  if reader.get(column) is some(written) and written.has('\n') {
+    fail mistake(reader, "{column} runs on into the next line, so look for a stray quote")
+  }
+
+  cell(reader, column)
 }
 
 fn read_slab(reader: csv.Reader) -> Slab {
