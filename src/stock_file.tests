@@ -183,3 +183,16 @@ test "with stray quotes in any column, a file is refused or has a slab for each 
   blocks = parse(table.map(cells => cells.join(",")).join("\n")) catch _ { return }
   expect blocks.sum(block => block.slabs.size) == table.size - 1
 }
+
+test "a name that only looks like an earlier one doesn't start another block" {
+  name = each("é 1\u{a0}", "\u{3000}é 1", "é\u{a0}1", "é  1", "é 1\u{200b}", "e\u{301} 1")
+  number = each(1, 2)
+  text = header + "é 1,1,9,9,vertical,0,4 0 1 9\n{name},{number},9,9,vertical,0,\n"
+  expect complaint(text)
+    == "3: block \"{name}\" differs from \"é 1\" above only in spacing or hidden characters"
+}
+
+test "a name that can't be seen is no name" {
+  name = each("\u{a0}", "\u{200b}", "\u{200e} \u{ad}")
+  expect complaint(header + "{name},1,9,9,vertical,0,") == "2: the block has no name"
+}
