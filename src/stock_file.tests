@@ -1,3 +1,4 @@
+import unicode
 import ./fixtures { rect, slab_with }
 import ./model { Sketch, Sketches, file_of, table_of, without_repeats }
 
@@ -195,4 +196,23 @@ test "a name that only looks like an earlier one doesn't start another block" {
 test "a name that can't be seen is no name" {
   name = each("\u{a0}", "\u{200b}", "\u{200e} \u{ad}")
   expect complaint(header + "{name},1,9,9,vertical,0,") == "2: the block has no name"
+}
+
+// Has slabs 1 and 2, under these names for their block.
+fn two_rows(first: Str, second: Str) -> Text {
+  header + "{first},1,9,9,vertical,0,\n{second},2,9,9,vertical,0,\n"
+}
+
+test "no character that can't be seen splits a block" {
+  (before, after) = each(("", "A 1"), ("A", " 1"), ("A 1", ""))
+  for code in 0..=0x10ffff {
+    hidden = Char.of(u32(code)) else continue
+    if not hidden.is_space() and not unicode.is_default_ignorable(hidden) { continue }
+    blocks = parse(two_rows("A 1", "{before}{hidden}{after}")) catch _ { continue }
+    expect blocks.size == 1
+  }
+}
+
+test "names that can be told apart are different blocks" {
+  expect parse(two_rows("A 1", each("a 1", "A1", "A-1", "Á 1", "A ¹", "A 01"))).size == 2
 }
