@@ -44,6 +44,8 @@
 - In a picture, a flaw takes every cell that it touches, and so may hide a panel smaller than a cell.
   Any other cell is highlighted if some of its stone is usable.
 - Block names are compared exactly, apart from spaces at their ends, so `a1` and `A1` never pair.
+  The file is refused if two differ only in their kind or number of spaces, in invisible characters,
+  or in how an accent was typed.
 - The stock file may be separated by commas, semicolons, tabs or bars. It's refused for an unknown
   column, a slab number that's repeated in a block, a block with two stones, or a flaw that has no
   area or reaches outside its slab.

@@ -2,6 +2,7 @@
 //
 // A guess here could sell flawed stone, so one mistake refuses the whole file.
 import csv
+import unicode
 import ./geometry { Distance, Rect, max_millimetres }
 import ./stock { Block, Face, Slab, SlabNumber, Veins }
 import ./stock_format {
@@ -18,6 +19,7 @@ data PartialBlock { stone: Text, slabs: Map<SlabNumber, Slab> = Map() }
 
 type PartialStock {
   blocks: Map<Text, PartialBlock> = Map(),
+  names_by_look: Map<Text, Text> = Map(),
   rows: ProofOnly<List<Row>> = proof_only([]),  // those that have been read
 }
   claim holds_rows(@blocks, @rows)
@@ -140,7 +142,7 @@ fn PartialStock.add_row(edit self, reader: csv.Reader) {
   }
 
   name = read_name(reader, "block")
-  if name.is_empty() { fail mistake(reader, "the block has no name") }
+  if not @blocks.has(name) { add_name(edit @names_by_look, name, reader) }
   stone = read_name(reader, "stone")
   slab = read_slab(reader)
 
@@ -155,6 +157,30 @@ fn PartialStock.add_row(edit self, reader: csv.Reader) {
 
   partial.slabs[slab.number] = slab
   @rows = proof_only(@rows + [row_at(reader)])
+}
+
+// Two names that look the same would split a block, with nothing on the screen to show why.
+fn add_name(edit names_by_look: Map<Text, Text>, name: Str, reader: csv.Reader) {
+  look = look_of(name)
+  if look.is_empty() { fail mistake(reader, "the block has no name") }
+  if names_by_look.get(look) is some(earlier) {
+    fail mistake(
+      reader,
+      "block \"{name}\" differs from \"{earlier}\" above only in spacing or hidden characters",
+    )
+  }
+
+  names_by_look[look] = name
+}
+
+// Returns what a reader sees of a name: its words, however their accents were typed.
+fn look_of(name: Str) -> Text {
+  var visible = ""
+  for character in name.chars {
+    if not unicode.is_default_ignorable(character) { visible.push_char(character) }
+  }
+
+  unicode.nfc(unicode.words(visible).join(" "))
 }
 
 // Two stray quotes, such as ditto marks, make one cell of all that's between them. In any other
