@@ -68,6 +68,15 @@ test "a size in metres is refused, and not read as millimetres" {
   expect not screen_after("2.4x1.2").contains("Suitable")
 }
 
+test "a size with a stray key is refused, and not read as its digits" {
+  screen = screen_after(each("96\"x36\"", "24OOx9OO", "8ft x 3ft", "2400x900/30", "2000-2400x900"))
+  expect screen.contains("Type two whole numbers of mm") and not screen.contains("Suitable")
+}
+
+test "Backspace works on a terminal that sends it as Ctrl-H" {
+  expect screen_after("2000x6009\x08") == screen_after("2000x600")
+}
+
 test "it says so when there's nothing to list" {
   expect screen_after("9000x600").contains("No block can fill this order")
   expect frame_after("", stock: stock_text.lines()[0]).text().contains("has no slabs")
