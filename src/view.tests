@@ -73,6 +73,14 @@ test "a size with a stray key is refused, and not read as its digits" {
   expect screen.contains("Type two whole numbers of mm") and not screen.contains("Suitable")
 }
 
+test "every character that isn't a command goes into the size" {
+  key = each(
+    List.filled_by(95, at => Char(u8(32 + at))) + ['×', '½', '\u{2033}', '’', '–', '٢', 'é']
+  )
+  if key is 'c' | 'v' | 'm' | 'q' { return }
+  expect frame_after("24{key}0", size: (80, 8)).text().contains("Size 24{key}0_")
+}
+
 test "Backspace works on a terminal that sends it as Ctrl-H" {
   expect screen_after("2000x6009\x08") == screen_after("2000x600")
 }
