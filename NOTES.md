@@ -36,6 +36,7 @@
   veins either way.
 - The proposed panel lies flat if it can. It's as far left as it can go, and then as low, as seen
   from the front.
+- Any character that isn't a command goes into the size, so a stray one makes it invalid.
 - Until the size is complete and valid, every block is listed, and none is called suitable.
 - An open block shows its suitable slabs or pairs first, and then the others with a reason. It stays
   open while the order is changed.

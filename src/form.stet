@@ -4,9 +4,6 @@ import ./order { Direction, Order }
 
 pub data Form { size: Text = "", direction: Direction = :lengthwise, is_mirrored: Bool = false }
 
-// Points and commas are taken and then refused, since dropping them would turn 1.2 into 12.
-pub fn is_size_key(key: Char) -> Bool { key is '0'..='9' | 'x' | 'X' | '×' | '*' | ' ' | '.' | ',' }
-
 pub type Reading = unfinished | invalid | complete(Order)
 
 // The size is a length and a width in whole millimetres, as in "2400x1200" or "2400 1200".

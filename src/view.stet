@@ -3,7 +3,7 @@ import extra/term_ui as ui
 import extra/tui { Run, Style }
 import ./app { App }
 import ./block_view
-import ./form { Form, is_size_key, next_direction }
+import ./form { Form, next_direction }
 import ./search { Match }
 import ./stock { Block }
 import ./wording
@@ -26,8 +26,7 @@ pub fn show(edit app: App) {
     if not app.matches.is_empty() and ui.is_pressed(:enter, help: "open") { app.open_selected() }
   }
 
-  order_keys(edit app)
-  if ui.is_pressed(:char('q'), help: "quit") { ui.quit() }
+  shared_keys(edit app)
   ui.row(gap: 2, () => {
     ui.label(if app.opened is none { "↑↓ choose" } else { "↑↓ scroll" }, style: muted)
     ui.key_help()
@@ -58,12 +57,19 @@ fn field(name: Str, value: Str) {
 }
 
 // The size isn't a text input, which would take the letters that are commands here.
-fn order_keys(edit app: App) {
+fn shared_keys(edit app: App) {
   var form = copy app.form
+  if ui.is_pressed(:char('c'), help: "clear size") { form.size.clear() }
+  if ui.is_pressed(:char('v'), help: "veins") { form.direction = next_direction(form.direction) }
+  if ui.is_pressed(:char('m'), help: "mirror") { form.is_mirrored = not form.is_mirrored }
+  if ui.is_pressed(:char('q'), help: "quit") { ui.quit() }
+
+  // Any other character is taken, even if the form will refuse it, since dropping one would turn
+  // 1.2 into 12, or 96" into 96 mm.
   ui.on_event(event => {
     match event {
-      :key(:char(key), :plain) if is_size_key(key) => form.size.push_char(key)
-      :key(:backspace, _) => _ = form.size.pop()
+      :key(:char(key), :plain) => form.size.push_char(key)
+      :key(:backspace, _) | :key(:char('h'), :ctrl) => _ = form.size.pop()
       :paste(text) => form.size.add(text.trim())
       else => return false
     }
@@ -71,9 +77,6 @@ fn order_keys(edit app: App) {
     true
   })
 
-  if ui.is_pressed(:char('c'), help: "clear size") { form.size.clear() }
-  if ui.is_pressed(:char('v'), help: "veins") { form.direction = next_direction(form.direction) }
-  if ui.is_pressed(:char('m'), help: "mirror") { form.is_mirrored = not form.is_mirrored }
   if form != app.form { app.set_form(form) }
 }
 
