@@ -28,6 +28,15 @@ test "q quits, and the terminal is put back" {
   expect Stdout.out.contains("Suitable")
 }
 
+test "a key that arrives together with Escape isn't lost" {
+  run_as_written()
+  Stdin.after(1s, "\r")
+  Stdin.after(2s, "\x1b2400x900")
+  Stdin.after(3s, "q")
+  expect main() == 0
+  expect Stdout.out.contains("One panel of 2400 × 900 mm") and Stdout.out.contains("Suitable: 1 of")
+}
+
 test "Ctrl-C isn't a success" {
   run_as_written()
   Stdin.after(1s, "\x03")
