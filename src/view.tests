@@ -100,6 +100,11 @@ test "Enter opens the selected block, and Escape goes back to it" {
   expect screen_after("9000x600\r") == screen_after("9000x600")
 }
 
+test "Escape goes back to the open block, even if it left the list for a while" {
+  keys = "2000x600{down}\r" + each("vvv", "mm", "0{backspace}")
+  expect ui.highlighted_text(frame_after(keys + escape)).contains("Verde")
+}
+
 test "an open block draws each slab, with where to cut it" {
   screen = frame_after("2000x600\r", size: (80, 50)).text()
   for number in [1, 2, 3, 5] {
