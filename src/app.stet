@@ -46,6 +46,11 @@ pub fn App.new(take blocks: List<Block>) -> App {
 // The selection stays on its block, if that's still listed. An open block stays open even if it
 // isn't, and shows why.
 pub fn App.set_form(edit self, form: Form) {
+  // The open block is the selected one whenever it's listed.
+  claim every found in @matches.value {
+    if @opened?.block == found.block { @matches.value.get(@selected)?.block == found.block }
+  }
+
   selected_block = @matches.value.get(@selected)?.block
   @form = form
   @matches = Frozen.of(matches_for(@blocks.value, form))
