@@ -51,7 +51,7 @@ pub fn App.set_form(edit self, form: Form) {
     if @opened?.block == found.block { @matches.value.get(@selected)?.block == found.block }
   }
 
-  selected_block = @matches.value.get(@selected)?.block
+  selected_block = @opened?.block else @matches.value.get(@selected)?.block
   @form = form
   @matches = Frozen.of(matches_for(@blocks.value, form))
   @selected = @matches.value.find_where(found => found.block == selected_block) else 0
