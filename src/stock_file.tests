@@ -29,6 +29,12 @@ test "a spreadsheet's habits are accepted" {
   expect parse(text) == [Block { name: "A", stone: "Carrara", slabs: [slab] }]
 }
 
+test "the separator is found after a byte-order mark and empty lines" {
+  rows = header + "A,1,9,9,vertical,0,\n"
+  start = each("", "\u{feff}") + each("", "\n", "\r\n\r\n")
+  expect parse(start + rows.replace(",", each(",", ";", "\t", "|"))) == parse(rows)
+}
+
 test "a flaw that was measured on the back is moved to its place in the stone" {
   rows = ["back,A,1", "front,A,2", ",A,3"].map(start => "{start},100,50,vertical,0,10 5 20 1\n")
   flaws = parse("face," + header + rows.join(""))[0].slabs.map(slab => slab.flaws[0])
