@@ -49,7 +49,7 @@ pub fn parse(text: Str) -> List<Block> {
 
 // Only the header shows the separator, since a list of flaws has semicolons of its own.
 fn separator_of(text: Str) -> csv.Separator {
-  (header, _) = text.trim_start().cut('\n')
+  (header, _) = text.trim_prefix("\u{feff}").trim_start().cut('\n')
   csv.guess_separator(header)
 }
 
