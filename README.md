@@ -100,5 +100,5 @@ The pictures, the list and the suitable slabs' captions are compared with a slow
 from generated stock files to whole screens. That a block's slabs are in sawing order is checked as
 it's loaded.
 
-With 100,000 slabs of five flaws each, loading takes under 0.2 s and a key under 0.3 s. A tiny panel
-among very many flaws is slow: opening ten slabs of 5,000 flaws for a 1 mm panel takes about 13 s.
+With 100,000 slabs of five flaws each, loading takes under 0.2 s and a key about 0.3 s. With 500
+slabs of 1,000 small flaws each, a key takes up to 1 s.

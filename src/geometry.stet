@@ -70,34 +70,37 @@ pub fn clear_areas(bounds: Rect, obstacles: [Rect], extent: Extent) -> List<Rect
     if rect.extent() == extent and is_clear(rect, bounds, obstacles) { is_within_any(result, rect) }
   }
 
-  var areas: List<Rect> = if bounds.has_room_for(extent) { [bounds] } else { [] }
-  for obstacle in obstacles { areas = avoid(areas, obstacle, extent) }
-
-  areas
+  if not bounds.has_room_for(extent) { return [] }
+  carve(bounds, obstacles.sorted_by(obstacle => (obstacle.left, obstacle.bottom)), extent)
 }
 
-// Replaces each area that the obstacle reaches into with the parts of it that still have room.
-fn avoid(areas: [Rect], obstacle: Rect, extent: Extent) -> List<Rect> {
-  claim every part in result {
-    part.has_room_for(extent) and not part.overlaps(obstacle) and is_within_any(areas, part)
+// Splits the area around one obstacle, and then each part around those that reach into it. If
+// they're sorted, the middle one shares out the others about evenly.
+fn carve(area: Rect, obstacles: [Rect], extent: Extent) -> List<Rect> {
+  require area.has_room_for(extent)
+  claim every piece in result {
+    piece.has_room_for(extent) and is_clear(piece, area, obstacles)
   }
 
   claim every rect: Rect {
-    if rect.extent() == extent and not rect.overlaps(obstacle) and is_within_any(areas, rect) {
-      is_within_any(result, rect)
-    }
+    if rect.extent() == extent and is_clear(rect, area, obstacles) { is_within_any(result, rect) }
   }
 
-  var parts = List<Rect>()
-  for area in areas {
-    if area.overlaps(obstacle) {
-      parts.append(parts_around(area, obstacle, extent))
-    } else if area.has_room_for(extent) {
-      parts.push(area)
+  inside = obstacles.filter(obstacle => area.overlaps(obstacle))
+  middle = inside.get(inside.size / 2) else return [area]
+  parts = parts_around(area, middle, extent)
+  var pieces = List<Rect>()
+  for at, part in parts {
+    invariant every rect: Rect {
+      if rect.extent() == extent and is_clear(rect, area, inside) {
+        is_within_any(pieces, rect) or is_within_any(parts[at..], rect)
+      }
     }
+
+    pieces.append(carve(part, inside, extent))
   }
 
-  parts
+  pieces
 }
 
 // Returns the parts of `area` to the left of the obstacle, to its right, below it and above it.

@@ -68,5 +68,5 @@ check(blocks=20, slabs=50, flaws=pits(1_000), size=b"600x3")
 scattered = pits(60_000)
 lattice = [(x, y, 2, 2) for y in range(0, 1790, 9) for x in range(0, 2990, 10)]
 for flaws in [scattered, sorted(scattered), lattice, lattice[::-1], band(60_000)]:
-    for size in [b"1x1", b"600x3"]:
+    for size in [b"1x1", b"60x3"]:
         check(blocks=1, slabs=3, flaws=flaws, size=size)
