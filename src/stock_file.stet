@@ -142,7 +142,7 @@ fn PartialStock.add_row(edit self, reader: csv.Reader) {
   }
 
   name = read_name(reader, "block")
-  if not @blocks.has(name) { add_name(edit @names_by_look, name, reader) }
+  check_name(edit @names_by_look, name, reader)
   stone = read_name(reader, "stone")
   slab = read_slab(reader)
 
@@ -160,17 +160,16 @@ fn PartialStock.add_row(edit self, reader: csv.Reader) {
 }
 
 // Two names that look the same would split a block, with nothing on the screen to show why.
-fn add_name(edit names_by_look: Map<Text, Text>, name: Str, reader: csv.Reader) {
+fn check_name(edit names_by_look: Map<Text, Text>, name: Str, reader: csv.Reader) {
   look = look_of(name)
   if look.is_empty() { fail mistake(reader, "the block has no name") }
-  if names_by_look.get(look) is some(earlier) {
+  earlier = names_by_look.get_or_insert(look, name)
+  if earlier != name {
     fail mistake(
       reader,
       "block \"{name}\" differs from \"{earlier}\" above only in spacing or hidden characters",
     )
   }
-
-  names_by_look[look] = name
 }
 
 // Returns what a reader sees of a name: its words, however their accents were typed.
