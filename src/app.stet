@@ -14,6 +14,9 @@ pub type App {
   pub readonly opened: Frozen<OpenBlock>? = none,
   pub selected: Size = 0,  // a position in `matches`
 }
+  // The stock stays as it was loaded.
+  claim every method { @blocks == old @blocks }
+
   // The list is never left over from an earlier order.
   claim @matches.value == matches_for(@blocks.value, @form)
 
@@ -39,6 +42,8 @@ fn open_block(blocks: [Block], block: Size, form: Form) -> OpenBlock {
 }
 
 pub fn App.new(take blocks: List<Block>) -> App {
+  claim result.blocks.value == blocks
+
   matches = Frozen.of(matches_for(blocks, Form {}))
   App { blocks: Frozen.of(blocks), form: Form {}, matches }
 }
@@ -46,6 +51,8 @@ pub fn App.new(take blocks: List<Block>) -> App {
 // The selection stays on its block, if that's still listed. An open block stays open even if it
 // isn't, and shows why.
 pub fn App.set_form(edit self, form: Form) {
+  claim @form == form
+
   // The open block is the selected one whenever it's listed.
   claim every found in @matches.value {
     if @opened?.block == found.block { @matches.value.get(@selected)?.block == found.block }

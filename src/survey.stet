@@ -82,10 +82,12 @@ pub spec fn shows_as_suitable(findings: [Finding], first: Int, last: Int) -> Boo
   }
 }
 
-// Whether each finding is right, and each slab or pair that can fill the order is shown as
-// suitable.
+// Whether each finding is right and in its place, no slab is left out, and each slab or pair that
+// can fill the order is shown as suitable.
 pub spec fn is_survey(findings: [Finding], block: Block, order: Order?) -> Bool {
   every finding in findings { is_right(finding, block, order) }
+    and are_in_order(findings)
+    and every at in 0..block.slabs.size { shows_slab(findings, at) }
     and every first: Int, last: Int, lay: Lay, panel: Rect {
       if order is some(wanted) and fills(block, wanted, first, last, lay, panel) {
         shows_as_suitable(findings, first, last)
@@ -93,6 +95,7 @@ pub spec fn is_survey(findings: [Finding], block: Block, order: Order?) -> Bool 
     }
 }
 
+// Those that suit the order come first. Each group is in sawing order, so nothing is shown twice.
 spec fn comes_before(finding: Finding, other: Finding) -> Bool {
   suits = finding.outcome is :fits(_, _)
   if suits == (other.outcome is :fits(_, _)) {
@@ -122,12 +125,6 @@ spec fn is_second_half(block: Block, at: Int, order: Order?) -> Bool {
 
 pub fn survey(block: Block, order: Order?) -> List<Finding> {
   claim is_survey(result, block, order)
-
-  // No slab is left out.
-  claim every at in 0..block.slabs.size { shows_slab(result, at) }
-
-  // Those that suit the order come first. Each group is in sawing order, so nothing is shown twice.
-  claim are_in_order(result)
 
   var suitable = List<Finding>(), others = List<Finding>()
   for first in 0..block.slabs.size {
