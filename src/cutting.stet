@@ -31,6 +31,16 @@ spec fn is_no_further(panel: Rect, other: Rect) -> Bool {
   panel.left < other.left or (panel.left == other.left and panel.bottom <= other.bottom)
 }
 
+// Whether it lies flat if it can, and no other place for it is further left, or as far left and
+// lower.
+pub spec fn is_first_choice(cut: Cut, stack: [Slab], order: Order) -> Bool {
+  opaque
+  every panel: Rect {
+    (cut.lay is :flat or not can_cut_all(stack, order, :flat, panel))
+      and if can_cut_all(stack, order, cut.lay, panel) { is_no_further(cut.panel, panel) }
+  }
+}
+
 // Proposes a place for the panel. It's the one that's furthest left, and then lowest, so that the
 // offcut tends to stay in one piece.
 pub fn propose_cut(stack: [Slab], order: Order) -> Cut? {
@@ -42,13 +52,7 @@ pub fn propose_cut(stack: [Slab], order: Order) -> Cut? {
     }
   }
 
-  // It lies flat if it can, and no other place for it is further left, or as far left and lower.
-  claim every panel: Rect {
-    if result is some(cut) {
-      (cut.lay is :flat or not can_cut_all(stack, order, :flat, panel))
-        and if can_cut_all(stack, order, cut.lay, panel) { is_no_further(cut.panel, panel) }
-    }
-  }
+  claim if result is some(cut) { is_first_choice(cut, stack, order) }
 
   cut_with_lay(stack, order, :flat) else cut_with_lay(stack, order, :upright)
 }

@@ -1,5 +1,5 @@
 // Which slabs of which blocks can fill an order.
-import ./cutting { Cut, can_cut, can_cut_all, propose_cut }
+import ./cutting { Cut, can_cut, can_cut_all, is_first_choice, propose_cut }
 import ./geometry { Rect }
 import ./order { Lay, Order }
 import ./stock { Block, Slab }
@@ -49,6 +49,7 @@ pub fn stack_from(block: Block, first: Size, is_mirrored: Bool) -> Stack? {
 pub fn offer_from(block: Block, first: Size, order: Order) -> Offer? {
   require first < block.slabs.size
   claim if result is some(offer) { offer.stack.first == first and is_sound(offer, block, order) }
+  claim if result is some(offer) { is_first_choice(offer.cut, offer.stack.slabs(block), order) }
   claim if result is none {
     every last: Int {
       every lay: Lay {

@@ -1,5 +1,5 @@
 // What becomes of each slab or pair in one block, including those that don't suit the order.
-import ./cutting { Cut, can_cut_all, is_inside_trim, propose_cut, usable_areas }
+import ./cutting { Cut, can_cut_all, is_first_choice, is_inside_trim, propose_cut, usable_areas }
 import ./geometry { Rect, covers }
 import ./order { Lay, Order, allows }
 import ./search { Offer, Stack, fills, is_sound, offer_from, stack_from }
@@ -61,6 +61,7 @@ pub spec fn is_right(finding: Finding, block: Block, order: Order?) -> Bool {
     :no_order => false
     :fits(cut, usable) => {
       is_sound(Offer { stack: finding.stack, cut }, block, wanted)
+        and is_first_choice(cut, block.slabs[first..last + 1], wanted)
         and is_usable_stone(usable, block, wanted, finding.stack)
     }
     :misfit(:no_neighbour) => {
