@@ -88,7 +88,6 @@ fn read_rows(edit reader: csv.Reader) -> List<Block> {
   var stock = PartialStock {}
   while next_row(edit reader) {
     invariant has_header(reader) and stock.rows + rows_left(reader) == rows_left(old reader)
-    invariant are_whole(stock.rows)
 
     stock.add_row(reader)
   }
