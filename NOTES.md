@@ -1,6 +1,14 @@
 # Notes
 
 ## Open questions
+- **Must a stock file end in a line break?** It needn't, since some spreadsheets write none. So a file
+  that was cut short in its last row's flaws may still be valid, and a panel may then be proposed
+  across a flaw that was lost. That's an exception to rule 7. Requiring the line break would end it,
+  but those spreadsheets' files would have to be edited by hand.
+- **Will anyone type metres?** `m` is the key for a mirrored pair, so `2m x 1m` is an order for 2 by
+  1 mm, as the line under it says. Another key for pairs would let that be refused.
+- **Does the stock file change during a sale?** It's read once, at the start, so a slab that's sold or
+  marked after that is offered as it was until the program is started again.
 - **Where does a slab lie in its block?** The spec doesn't say. All the slabs of a block are taken
   to share their bottom left corner, as seen from the front, even if their sizes differ. A slab that
   has lost its left or bottom edge has to be measured from where that corner was, with the missing
@@ -11,8 +19,6 @@
   flaw is taken to go right through its slab.
 - **Should a panel keep a distance from a flaw?** It may touch a flaw or the trim. To leave room for
   the saw, mark the flaw larger.
-- **Must a stock file end in a line break?** It needn't, since some spreadsheets write none. So a file
-  that was cut short in its last row's flaws may still be valid, and then has fewer or smaller flaws.
 
 ## Rules that must always hold
 1. A proposed panel never overlaps a flaw.
@@ -39,14 +45,15 @@
 - Any character that isn't a command goes into the size, so a stray one makes it invalid.
 - Until the size is complete and valid, every block is listed, and none is called suitable.
 - An open block shows its suitable slabs or pairs first, and then the others with a reason. It stays
-  open while the order is changed.
+  open while the order is changed, and Escape returns to its row if it's listed.
+- The list cuts a name short after 20 columns, and a block's suitable slabs at the screen's edge.
 - A pair shows the earlier slab's back beside the later one's front. A slab by itself shows the face
   that it was measured on.
 - In a picture, a flaw takes every cell that it touches, and so may hide a panel smaller than a cell.
   Any other cell is highlighted if some of its stone is usable.
 - Block names are compared exactly, apart from spaces at their ends, so `a1` and `A1` never pair.
-  The file is refused if two differ only in their kind or number of spaces, in invisible characters,
-  or in how an accent was typed.
+  Nor do look-alike letters of two alphabets. The file is refused if two names differ only in their
+  kind or number of spaces, in invisible characters, or in how an accent was typed.
 - The stock file may be separated by commas, semicolons, tabs or bars. It's refused for an unknown
   column, a slab number that's repeated in a block, a block with two stones, or a flaw that has no
   area or reaches outside its slab.

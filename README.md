@@ -63,7 +63,7 @@ If the file has a mistake, the program names its line and doesn't start.
 ## What's proved
 For any stock file that's accepted:
 - Each row that isn't blank becomes a slab of the block that it names, with its own number, size,
-  trim, veins and face. There are no other slabs, and no block is split in two.
+  trim, veins and face. There are no other slabs, and rows with exactly the same name make one block.
 - A slab has just the flaws that its row lists. Each is at its place in the stone, whichever face it
   was measured on.
 - No column is missing, repeated or unknown, and no row has a cell too few or too many.
@@ -86,12 +86,15 @@ For any slabs that have been loaded, and any order:
 
 The proofs start from the file's text and the order that was read from the keys. They stop where
 text is handed to a widget, and a slab to the code that draws it. They rely on the claims of Stet's
-CSV reader, and are about calls that return, so they don't rule out a panic.
+CSV reader, and are about calls that return, so they don't rule out a panic. Nor do they show that
+the file itself is complete: one that was cut short may load with fewer slabs or flaws.
 
 ## What's only tested
 - That a good file is accepted, that its separator is guessed, and that blocks keep the file's order.
 - That a repeated slab number, a nameless block or a flaw outside its slab is refused, and the line
   and words of each complaint.
+- That a stray quote can't join two rows into one, and that a hidden character in a name can't split
+  a block.
 - Reading the typed size, the keys, the selection and scrolling.
 - Turning millimetres into cells, and the layout: that each slab reaches the screen, with its
   picture under its own caption. The same goes for the list's rows and all other wording.
@@ -100,5 +103,5 @@ The pictures, the list and the suitable slabs' captions are compared with a slow
 from generated stock files to whole screens. That a block's slabs are in sawing order is checked as
 it's loaded.
 
-With 100,000 slabs of five flaws each, loading takes under 0.2 s and a key about 0.3 s. With 500
-slabs of 1,000 small flaws each, a key takes up to 1 s.
+With 100,000 slabs of five flaws each, loading takes about 0.2 s and a key under half a second. With
+500 slabs of 1,000 small flaws each, the slowest key takes about 1 s.
