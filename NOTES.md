@@ -1,24 +1,8 @@
 # Notes
 
 ## Open questions
-- **Must a stock file end in a line break?** It needn't, since some spreadsheets write none. So a file
-  that was cut short in its last row's flaws may still be valid, and a panel may then be proposed
-  across a flaw that was lost. That's an exception to rule 7. Requiring the line break would end it,
-  but those spreadsheets' files would have to be edited by hand.
-- **Will anyone type metres?** `m` is the key for a mirrored pair, so `2m x 1m` is an order for 2 by
-  1 mm, as the line under it says. Another key for pairs would let that be refused.
-- **Does the stock file change during a sale?** It's read once, at the start, so a slab that's sold or
-  marked after that is offered as it was until the program is started again.
-- **Where does a slab lie in its block?** The spec doesn't say. All the slabs of a block are taken
-  to share their bottom left corner, as seen from the front, even if their sizes differ. A slab that
-  has lost its left or bottom edge has to be measured from where that corner was, with the missing
-  part and its trim marked as a flaw.
-- **Which side is "lengthwise"?** The side that's typed first, even if it's the shorter one. The
-  screen says which side the veins will follow.
-- **Can either face be polished?** That's assumed, so slab 2 may be paired with 1 or with 3, and a
-  flaw is taken to go right through its slab.
-- **Should a panel keep a distance from a flaw?** It may touch a flaw or the trim. To leave room for
-  the saw, mark the flaw larger.
+- **Is a slab spare if its only partner is in the plan?** It's marked so, since it could give a pair
+  with that neighbour. But it can't be sold as a pair once the plan has been cut.
 
 ## Rules that must always hold
 1. A proposed panel never overlaps a flaw.
@@ -28,25 +12,54 @@
    in the stone.
 5. I never lose a sale: if a slab or a pair can give the panel, its block is listed.
 6. What's highlighted as usable is just the stone that the panel could be cut from.
-7. A mistake in the stock file is reported, and never read as flawless stone.
+7. A mistake in the stock file is reported, and never read as flawless stone. The one exception is a
+   file that was cut short and is still valid, since its final line break is optional.
 8. An open block shows as suitable just the slabs or pairs that the list offers.
-9. The numbers above a picture mark the proposed panel, on the face and from the edge that they name.
+9. The numbers above a picture mark the proposed panels, on the face and from the edge that they name.
 10. Each row of the stock file is a slab of its own block, with its flaws at their place in the stone,
     whichever face I measured them on.
+11. Every panel of a plan keeps all the rules for a single panel or pair, and no two on a slab come
+    closer than the saw's width.
+12. No slab appears twice in a plan.
+13. A block's plan has exactly the quantity that the list promises, and no block is called short if
+    rows or columns of panels could fill the order.
 
 ## Other rules that a user would notice
-- An order is for one panel or one pair. The pairs that are listed are alternatives, so 1+2 and 2+3
-  can't both be cut.
+- Sizes are millimetres only. `m` is a command, so `2m x 1m` is an order for 2 by 1 mm.
+- The stock is read once, at the start.
+- The slabs of a block share their bottom left corner, as seen from the front. One that has lost its
+  left or bottom edge is measured from where that corner was, with the missing part marked as a flaw.
+- Lengthwise is along the side that's typed first, even if it's the shorter one.
+- Either face may be polished, but only one, and a flaw goes right through its slab.
+- A panel may touch a flaw or the trim. To leave room for the saw there, mark the flaw larger.
+- Quantity is 1 to 999 panels, or pairs, and Saw is 0 to 50 mm. Empty, they mean 1 and 5. They take
+  only digits, so even a space makes the order invalid. The screen names the first field that's wrong.
+- At quantity 1, the slabs or pairs that are listed are alternatives, so 1+2 and 2+3 can't both be
+  cut. A larger quantity gets a plan for each block.
+- A slab's panels all lie the same way round, in rows that share a bottom edge or else in columns that
+  share a left edge, as seen from the front. It can give the most that any such layout holds. The two
+  slabs of a pair share one layout.
+- A plan reaches the quantity with the fewest slabs, and of those plans it has the earliest first
+  slab, then second, and so on. Each gives all it can, and the last just what's still needed. A block
+  that falls short has such a plan for the most that it can give.
+- Blocks that fill the order are listed first, in the file's order, and the heading counts only those.
+  Those that fall short but give at least one follow, most first, and then in the file's order.
 - Slabs are consecutive only if their numbers differ by one, so a sold slab breaks a pair.
 - A panel is always square to the slab's edges. Diagonal and undirected veins suit only an order for
   veins either way.
-- The proposed panel lies flat if it can. It's as far left as it can go, and then as low, as seen
-  from the front.
-- Any character that isn't a command goes into the size, so a stray one makes it invalid.
-- Until the size is complete and valid, every block is listed, and none is called suitable.
+- At quantity 1, the proposed panel lies flat if it can. It's as far left as it can go, and then as
+  low, as seen from the front.
+- Any character that isn't a command goes into the current field, so a stray one makes it invalid.
+- Until the order is complete and valid, every block is listed, and none is called suitable.
 - An open block shows its suitable slabs or pairs first, and then the others with a reason. It stays
   open while the order is changed, and Escape returns to its row if it's listed.
-- The list cuts a name short after 20 columns, and a block's suitable slabs at the screen's edge.
+- A plan's panels are numbered from 1, and a pair's halves share a number. Their measurements never
+  break inside a range, unless the screen is too narrow for that range by itself.
+- After a plan, every other slab is shown once, by itself, in sawing order. It's spare if it could give
+  a panel, or a pair with either neighbour, and then that stone is highlighted. Otherwise, for a
+  mirrored order, it has the reason of the first pair that it's in.
+- Right and Left bring the next or previous slab or pair to the top left, even if it was in view.
+- The list cuts a name short after 20 columns. Slabs that don't fit in a row end like "and 9 more".
 - A pair shows the earlier slab's back beside the later one's front. A slab by itself shows the face
   that it was measured on.
 - In a picture, a flaw takes every cell that it touches, and so may hide a panel smaller than a cell.
