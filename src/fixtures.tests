@@ -12,6 +12,11 @@ pub fn slab_with(flaws: [Rect], number: SlabNumber = 1) -> Slab {
   Slab { number, length: 3000, height: 1800, veins: :horizontal, trim: 50, flaws }
 }
 
+// A slab with horizontal veins, no trim and no flaws.
+pub fn plain_slab(length: Length, height: Length, number: SlabNumber = 1) -> Slab {
+  Slab { number, length, height, veins: :horizontal, trim: 0, flaws: [] }
+}
+
 pub fn one_panel(length: Length, width: Length, direction: Direction = :lengthwise) -> Order {
   Order { length, width, direction, is_mirrored: false }
 }

@@ -15,6 +15,7 @@ test "anything but two whole numbers is refused" {
 }
 
 test "the order has all that was chosen" (order: Order) {
-  Order { length, width, direction, is_mirrored } = order
-  expect Form { size: "{length}x{width}", direction, is_mirrored }.read() == :complete(order)
+  Order { length, width, direction, is_mirrored, .. } = order
+  expect Form { size: "{length}x{width}", direction, is_mirrored }.read()
+    == :complete(Order { length, width, direction, is_mirrored })
 }

@@ -9,6 +9,7 @@ type Place = Int where 0 <= it < 9
 type Side = Int where 5 <= it <= 9
 type Trim = Int where 0 <= it <= 1
 pub type Span = Int where 1 <= it <= 4
+pub type Saw = Int where 0 <= it <= 2
 
 type Marks = List<(Place, Place, Span, Span)> where it.size <= 3
 
@@ -85,6 +86,59 @@ pub fn places(stack: [Sketch], wish: Wish) -> List<Patch> {
   }
 
   panels
+}
+
+fn Patch.transposed(self) -> Patch { Patch { x: @y, y: @x, across: @up, up: @across } }
+
+fn is_in_rows(panels: [Patch], saw: Int) -> Bool {
+  for at, panel in panels {
+    for other in panels[..at] {
+      is_apart = if panel.y == other.y {
+        (panel.x - other.x).abs() - panel.across >= saw
+      } else {
+        (panel.y - other.y).abs() - panel.up >= saw
+      }
+
+      if not is_apart or panel.across != other.across { return false }
+    }
+  }
+
+  true
+}
+
+// Whether a bridge saw could cut all of these panels from one slab.
+pub fn is_layout(panels: [Patch], saw: Int) -> Bool {
+  is_in_rows(panels, saw) or is_in_rows(panels.map(panel => panel.transposed()), saw)
+}
+
+// Tries each line from this one on, both with what it holds and without.
+fn most_from(line: Int, holds: [Int], pitch: Int) -> Int {
+  if line >= holds.size { return 0 }
+  max(most_from(line + 1, holds, pitch), holds[line] + most_from(line + pitch, holds, pitch))
+}
+
+fn most_in_rows(allowed: [Patch], shape: Patch, saw: Int) -> Int {
+  rows = List.filled_by(9, y => {
+    most_from(
+      0,
+      List.filled_by(9, x => Int(allowed.has(Patch { ..shape, x, y }))),
+      shape.across + saw,
+    )
+  })
+
+  most_from(0, rows, shape.up + saw)
+}
+
+// The most of these panels that could all be cut, lying the same way round, in rows or in columns.
+pub fn most_panels(allowed: [Patch], saw: Int) -> Int {
+  var shapes = List<Patch>(), most = 0
+  for panel in allowed { shapes.push_unique(Patch { ..panel, x: 0, y: 0 }) }
+  for shape in shapes {
+    in_columns = most_in_rows(allowed.map(panel => panel.transposed()), shape.transposed(), saw)
+    most = max(most, max(most_in_rows(allowed, shape, saw), in_columns))
+  }
+
+  most
 }
 
 // Keeps the first of any sketches that have the same block and number.

@@ -5,7 +5,20 @@ import ./stock { Veins }
 // How the veins have to run in the panel. Lengthwise is along its `length`.
 pub type Direction = lengthwise | crosswise | either
 
-pub data Order { length: Length, width: Length, direction: Direction, is_mirrored: Bool }
+pub type Quantity = Int where 1 <= it <= 999
+pub type SawWidth = Int where 0 <= it <= 50
+
+pub const usual_quantity = 1
+pub const usual_saw = 5
+
+pub data Order {
+  length: Length,
+  width: Length,
+  direction: Direction,
+  is_mirrored: Bool,
+  quantity: Quantity = usual_quantity,  // of panels, or of pairs if it's mirrored
+  saw: SawWidth = usual_saw,            // the least gap between two panels
+}
 
 // How a panel lies on its slab. A flat one has its length along the slab's bottom edge.
 pub type Lay = flat | upright
