@@ -141,6 +141,24 @@ pub fn most_panels(allowed: [Patch], saw: Int) -> Int {
   most
 }
 
+// Tries every set of slabs or pairs, given what the one that starts at each place can give. Returns
+// the places of the best plan, each with what it gives.
+pub fn best_plan(can_give: [Int], is_mirrored: Bool, quantity: Int) -> List<(Int, Int)> {
+  var choices: List<List<Int>> = [[]]
+  for at in 0..can_give.size {
+    free = choices.filter(choice => not (is_mirrored and choice.has(at - 1)))
+    choices.append(free.map(choice => choice + [at]))
+  }
+
+  best = choices.min_by(choice => {
+    (-min(choice.sum(at => can_give[at]), quantity), choice.size, choice[..])
+  }) else panic("there's always the empty choice")
+
+  var plan = List<(Int, Int)>()
+  for at in best { plan.push((at, min(can_give[at], quantity - plan.sum(part => part.1)))) }
+  plan
+}
+
 // Keeps the first of any sketches that have the same block and number.
 pub fn without_repeats(sketches: [Sketch]) -> List<Sketch> {
   var kept = List<Sketch>()
