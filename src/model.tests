@@ -155,7 +155,10 @@ pub fn best_plan(can_give: [Int], is_mirrored: Bool, quantity: Int) -> List<(Int
   }) else panic("there's always the empty choice")
 
   var plan = List<(Int, Int)>()
-  for at in best { plan.push((at, min(can_give[at], quantity - plan.sum(part => part.1)))) }
+  for at in best {
+    plan.push((at, min(can_give[at], quantity - plan.sum(part => part.1))))
+  }
+
   plan
 }
 

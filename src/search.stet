@@ -1,6 +1,7 @@
 // Which slabs of which blocks can fill an order.
 import ./cutting { Cut, can_cut, can_cut_all, is_first_choice, propose_cut }
 import ./geometry { Rect }
+import ./layout { Layout }
 import ./order { Lay, Order }
 import ./stock { Block, Slab }
 
@@ -12,8 +13,12 @@ pub fn Stack.slabs(self, block: Block) -> [Slab] { block.slabs[@first..@last + 1
 // A mirrored pair has one cut, so both panels are at the same place in the stone.
 pub data Offer { stack: Stack, cut: Cut }
 
-// A block that can fill the order, by its position in the stock.
-pub data Match { block: Size, offers: List<Offer> }
+// What one slab or pair gives to a plan, which is the first `count` panels of its layout.
+pub data Share { stack: Stack, layout: Layout, count: Size }
+
+// A block that's listed for the order, by its position in the stock. An order for one has offers,
+// any of which would do. An order for several has a plan instead, all of which is cut.
+pub data Match { block: Size, offers: List<Offer>, plan: List<Share> = [] }
 
 // The rule for filling an order from the slabs at two positions in a block.
 pub spec fn fills(
