@@ -1,5 +1,5 @@
 // The state of the interface, and what the salesperson can do to it.
-import ./form { Form }
+import ./form { Field, Form }
 import ./search { Match, is_shortlist, lists, shortlist }
 import ./stock { Block }
 import ./survey { Finding, is_survey, shows_as_suitable, survey }
@@ -12,7 +12,8 @@ pub type App {
   pub readonly form: Form,
   pub readonly matches: Frozen<List<Match>>,
   pub readonly opened: Frozen<OpenBlock>? = none,
-  pub selected: Size = 0,  // a position in `matches`
+  pub selected: Size = 0,    // a position in `matches`
+  pub field: Field = :size,  // where typing goes
 }
   // The stock stays as it was loaded.
   claim every method { @blocks == old @blocks }

@@ -3,7 +3,8 @@ import extra/term_ui as ui
 import extra/tui { Run, Style }
 import ./app { App }
 import ./block_view
-import ./form { Form, next_direction }
+import ./form { Field, Form, next_direction }
+import ./order { usual_quantity, usual_saw }
 import ./search { Match }
 import ./stock { Block }
 import ./wording
@@ -13,7 +14,7 @@ const chosen = Style { bold: true, color: :cyan }
 
 // This runs again after every key, so it changes the state only inside a handler.
 pub fn show(edit app: App) {
-  order_panel(app.form)
+  order_panel(app.form, app.field)
   if app.opened is some(open) {
     // Another order sorts the slabs differently, so the new name scrolls back to the top.
     ui.component("{app.form}", () => {
@@ -33,33 +34,36 @@ pub fn show(edit app: App) {
   })
 }
 
-fn order_panel(form: Form) {
-  ui.panel("Order", padding: (1, 0), () => {
-    size = if form.size.is_empty() { "_" } else { "{form.size}_" }
-    ui.row(gap: 3, () => {
-      field("Size", size.pad_end(12))
-      field("Veins", form.direction.name.pad_end(10))
-      field("Cut", if form.is_mirrored { "mirrored pair" } else { "single panel" })
+fn order_panel(form: Form, current: Field) {
+  title = "Order (an empty Quantity is {usual_quantity}, and an empty Saw is {usual_saw} mm)"
+  ui.panel(title, padding: (1, 0), () => {
+    ui.row(gap: 2, () => {
+      for field in Field.all {
+        cursor = if field == current { "_" } else { " " }
+        setting(field.title, "{form.typed(field)}{cursor}".pad_end(field.columns))
+      }
+
+      setting("Veins", form.direction.name.pad_end(10))
+      setting("Cut", if form.is_mirrored { "mirrored pair" } else { "single panel" })
     })
 
     match form.read() {
       :unfinished => ui.label("Type the panel's length x width in mm, as in 2400x900", style: muted)
-      :invalid => {
-        ui.label("Type two whole numbers of mm, as in 2400x900", style: Style { color: :red })
-      }
+      :invalid(field) => ui.label("{field.title}: {field.advice}", style: Style { color: :red })
       :complete(order) => ui.label(wording.order_summary(order))
     }
   })
 }
 
-fn field(name: Str, value: Str) {
+fn setting(name: Str, value: Str) {
   ui.styled_text([Run { text: "{name} ", style: muted }, Run { text: value, style: chosen }], false)
 }
 
-// The size isn't a text input, which would take the letters that are commands here.
+// The fields aren't text inputs, which would take the letters that are commands here.
 fn shared_keys(edit app: App) {
   var form = copy app.form
-  if ui.is_pressed(:char('c'), help: "clear size") { form.size.clear() }
+  if ui.is_pressed(:tab, help: "field") { app.field = app.field.next }
+  if ui.is_pressed(:char('c'), help: "clear") { form.typed(app.field).clear() }
   if ui.is_pressed(:char('v'), help: "veins") { form.direction = next_direction(form.direction) }
   if ui.is_pressed(:char('m'), help: "mirror") { form.is_mirrored = not form.is_mirrored }
   if ui.is_pressed(:char('q'), help: "quit") { ui.quit() }
@@ -68,9 +72,9 @@ fn shared_keys(edit app: App) {
   // 1.2 into 12, or 96" into 96 mm.
   ui.on_event(event => {
     match event {
-      :key(:char(key), :plain) => form.size.push_char(key)
-      :key(:backspace, _) | :key(:char('h'), :ctrl) => _ = form.size.pop()
-      :paste(text) => form.size.add(text.trim())
+      :key(:char(key), :plain) => form.typed(app.field).push_char(key)
+      :key(:backspace, _) | :key(:char('h'), :ctrl) => _ = form.typed(app.field).pop()
+      :paste(text) => form.typed(app.field).add(text.trim())
       else => return false
     }
 

@@ -85,6 +85,26 @@ test "Backspace works on a terminal that sends it as Ctrl-H" {
   expect screen_after("2000x6009\x08") == screen_after("2000x600")
 }
 
+test "Tab goes round the fields, and typing, Backspace and c act on just the current one" {
+  open = each("", "\r")
+  fields_after = screen_after(open + "20x10\t129{backspace}\t7c3\t0").lines()[1].words().list()
+  expect fields_after[1..7] == ["Size", "20x100_", "Quantity", "12", "Saw", "3"]
+  expect screen_after(open + "20x10\t\x1b[200~12\x1b[201~").contains("12 panels of 20 × 10 mm")
+  expect screen_after(open + "20x10\t12c\t\t") == screen_after(open + "20x10")
+}
+
+test "the screen says what the empty fields mean, and the longest usual order fits" {
+  expect screen_after("").contains("an empty Quantity is 1, and an empty Saw is 5 mm")
+  expect screen_after("2400x1200\t999\t50m").lines()[1].contains("Cut mirrored pair")
+}
+
+test "a bad quantity or saw is named, and no block is called suitable" {
+  (keys, name) = each(("\t0", "Quantity"), ("\t2x", "Quantity"), ("\t\t51", "Saw"))
+  expect screen_after("2000x600{keys}").contains("{name}: Type a whole number")
+  expect screen_after("2000x600{keys}").contains("In stock: 3 blocks")
+  expect rows_after("2000x600{keys}") == rows_after("")
+}
+
 test "it says so when there's nothing to list" {
   expect screen_after("9000x600").contains("No block can fill this order")
   expect frame_after("", stock: stock_text.lines()[0]).text().contains("has no slabs")

@@ -5,7 +5,13 @@ import ./stock { Block, Slab }
 import ./survey { Finding }
 
 pub fn order_summary(order: Order) -> Text {
-  panels = if order.is_mirrored { "Two mirrored panels" } else { "One panel" }
+  panels = match (order.quantity, order.is_mirrored) {
+    (1, false) => "One panel"
+    (1, true) => "Two mirrored panels"
+    (quantity, false) => "{quantity} panels"
+    (quantity, true) => "{quantity} mirrored pairs"
+  }
+
   veins = match order.direction {
     :lengthwise => "veins along the {order.length} mm side"
     :crosswise => "veins along the {order.width} mm side"
