@@ -114,18 +114,20 @@ fn block_list(edit app: App) {
       app.selected,
       (row, column) => {
         found = app.matches.value[row]
-        ui.label(block_cell(app.blocks.value[found.block], found, column))
+        block_cell(app.blocks.value[found.block], found, column)
       },
     )
   })
 }
 
-fn block_cell(block: Block, found: Match, column: Size) -> Text {
+fn block_cell(block: Block, found: Match, column: Size) {
   match column {
-    0 => block.name
-    1 => block.stone
-    2 => "{block.slabs.size}"
-    3 => wording.largest_size(block)
-    else => found.offers.map(offer => wording.stack_numbers(offer.stack, block)).join(", ")
+    0 => ui.label(block.name)
+    1 => ui.label(block.stone)
+    2 => ui.label("{block.slabs.size}")
+    3 => ui.label(wording.largest_size(block))
+    else => ui.with_size(height: :fit, (columns, _) => {
+      ui.label(wording.stack_list(found.offers.map(offer => offer.stack), block, columns))
+    })
   }
 }

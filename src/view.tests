@@ -110,6 +110,31 @@ test "it says so when there's nothing to list" {
   expect frame_after("", stock: stock_text.lines()[0]).text().contains("has no slabs")
 }
 
+// One block, whose slabs each give one panel of 1000x600.
+fn stock_of(count: Int, names: Str = "A,Carrara") -> Text {
+  rows = List.filled_by(count, at => "{names},{at + 1},1000,600,horizontal,0,")
+  "block,stone,slab,length,height,veins,trim,flaws\n" + rows.join("\n")
+}
+
+// The words of the table's first row, from its last column on.
+fn offered(keys: Str, columns: Int, stock: Str) -> Text {
+  row = frame_after(keys, (columns, 10), stock).text().lines()[6].replace("│", "")
+  row.words().list()[6..].join(" ")
+}
+
+test "a row counts the slabs or pairs that it has no room to name" {
+  expect offered("1000x600", 80, stock_of(11)) == "1, 2, 3, 4, 5, 6, 7, 8, 9, 10, 11"
+  expect offered("1000x600", 80, stock_of(20)) == "1, 2, 3, 4, 5, 6, 7, 8, 9, 10, 11 and 9 more"
+  expect offered("1000x600m", 80, stock_of(20)) == "1+2, 2+3, 3+4, 4+5, 5+6, 6+7 and 13 more"
+}
+
+test "at any width, those that are named and those that are counted add up" {
+  (named, rest) = offered("1000x600", each(50..=80), stock_of(12)).cut_text("and ")
+  counted = (rest else "0").trim_suffix(" more").to_int() else panic("the count is cut short")
+  numbers = List.filled_by(12 - counted, at => "{at + 1}")
+  expect named.trim() == numbers.join(", ")
+}
+
 test "the selection stays on its block as the list narrows" {
   expect ui.highlighted_text(frame_after("{down}{down}2000x600")).contains("Verde")
 }

@@ -26,6 +26,20 @@ pub fn stack_numbers(stack: Stack, block: Block) -> Text {
   stack.slabs(block).map(slab => "{slab.number}").join("+")
 }
 
+// Names as many as fit in these columns, and counts the rest, as in "1, 2, 3 and 9 more".
+pub fn stack_list(stacks: [Stack], block: Block, columns: Int) -> Text {
+  var names = "", best = "and {stacks.size} more"
+  for at, stack in stacks {
+    if at > 0 { names.add(", ") }
+    names.add(stack_numbers(stack, block))
+    if names.size > columns { return best }
+    shortened = "{names} and {stacks.size - at - 1} more"
+    if shortened.size <= columns { best = shortened }
+  }
+
+  names
+}
+
 pub fn largest_size(block: Block) -> Text {
   slab = block.slabs.max_by(each_slab => each_slab.length * each_slab.height) else return ""
   "{slab.length} × {slab.height}"
