@@ -1,5 +1,6 @@
 // The state of the interface, and what the salesperson can do to it.
 import ./form { Field, Form }
+import ./plan { planned_blocks }
 import ./search { Match, is_shortlist, lists, shortlist }
 import ./stock { Block }
 import ./survey { Finding, is_survey, shows_as_suitable, survey }
@@ -27,14 +28,19 @@ pub type App {
   }
 
   // Both follow the rules, for the order that's in the form.
-  claim if @form.order() is some(order) { is_shortlist(@matches.value, @blocks.value, order) }
+  claim if @form.order() is some(order) and not order.needs_plan() {
+    is_shortlist(@matches.value, @blocks.value, order)
+  }
   claim if @opened is some(open) {
     open.block < @blocks.size and is_survey(open.findings, @blocks.value[open.block], @form.order())
   }
 
 // Until there's an order, every block is listed, with no offers.
 fn matches_for(blocks: [Block], form: Form) -> List<Match> {
-  if form.order() is some(order) { return shortlist(blocks, order) }
+  if form.order() is some(order) {
+    return if order.needs_plan() { planned_blocks(blocks, order) } else { shortlist(blocks, order) }
+  }
+
   List.filled_by(blocks.size, block => Match { block, offers: [] })
 }
 
@@ -78,7 +84,7 @@ pub fn App.close_block(edit self) { @opened = none }
 // The harm that must never happen: the salesperson promises a slab or a pair from the list, and the
 // open block denies it, or the other way round.
 pub proof fn the_open_block_agrees_with_the_list(app: App, first: Int, last: Int) {
-  claim if app.opened is some(open) and app.form.order() is not none {
+  claim if app.opened is some(open) and app.form.order() is some(order) and not order.needs_plan() {
     shows_as_suitable(open.findings, first, last)
       == lists(app.matches.value, open.block, first, last)
   }

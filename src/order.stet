@@ -20,6 +20,9 @@ pub data Order {
   saw: SawWidth = usual_saw,            // the least gap between two panels
 }
 
+// An order for several is planned. One for a single panel or pair is offered alternatives.
+pub fn Order.needs_plan(self) -> Bool { @quantity > 1 }
+
 // How a panel lies on its slab. A flat one has its length along the slab's bottom edge.
 pub type Lay = flat | upright
 

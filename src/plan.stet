@@ -9,6 +9,10 @@ import ./stock { Block }
 // How many panels a plan gives, or pairs if it's mirrored.
 pub fn total(plan: [Share]) -> Int { plan.sum(share => share.count) }
 
+pub fn falls_short(found: Match, order: Order) -> Bool {
+  order.needs_plan() and total(found.plan) < order.quantity
+}
+
 // Returns all that the slab or pair at this position can give to the order.
 fn share_from(block: Block, first: Size, order: Order) -> Share? {
   require first < block.slabs.size

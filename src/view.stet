@@ -4,12 +4,14 @@ import extra/tui { Run, Style }
 import ./app { App }
 import ./block_view
 import ./form { Field, Form, next_direction }
-import ./order { usual_quantity, usual_saw }
+import ./order { Order, usual_quantity, usual_saw }
+import ./plan { falls_short, total }
 import ./search { Match }
 import ./stock { Block }
 import ./wording
 
 const muted = Style { dim: true }
+const short = Style { color: :yellow }
 const chosen = Style { bold: true, color: :cyan }
 
 // This runs again after every key, so it changes the state only inside a handler.
@@ -85,10 +87,10 @@ fn shared_keys(edit app: App) {
 }
 
 fn block_list(edit app: App) {
-  has_order = app.form.order() is not none
+  order = app.form.order()
   in_stock = app.blocks.size.with_noun("block", "blocks")
-  title = if has_order {
-    "Suitable: {app.matches.size} of {in_stock}"
+  title = if order is some(wanted) {
+    "Suitable: {app.matches.value.count(found => not falls_short(found, wanted))} of {in_stock}"
   } else {
     "In stock: {in_stock}"
   }
@@ -99,13 +101,13 @@ fn block_list(edit app: App) {
       return ui.text("No block can fill this order. Try a smaller size, or other veins.")
     }
 
-    offers_title = if app.form.is_mirrored { "Suitable pairs" } else { "Suitable slabs" }
+    offers_title = order.map(wording.offers_title) else ""
     columns = [
       ui.TableColumn { title: "Block", width: :at_most(20) },
       ui.TableColumn { title: "Stone", width: :at_most(20) },
       ui.TableColumn { title: "Slabs", width: :fit },
       ui.TableColumn { title: "Largest", width: :fit },
-      ui.TableColumn { title: if has_order { offers_title } else { "" } },
+      ui.TableColumn { title: offers_title },
     ]
     app.selected = ui.table_list(
       "blocks",
@@ -114,20 +116,33 @@ fn block_list(edit app: App) {
       app.selected,
       (row, column) => {
         found = app.matches.value[row]
-        block_cell(app.blocks.value[found.block], found, column)
+        block_cell(app.blocks.value[found.block], found, order, column)
       },
     )
   })
 }
 
-fn block_cell(block: Block, found: Match, column: Size) {
+fn block_cell(block: Block, found: Match, order: Order?, column: Size) {
   match column {
     0 => ui.label(block.name)
     1 => ui.label(block.stone)
     2 => ui.label("{block.slabs.size}")
     3 => ui.label(wording.largest_size(block))
-    else => ui.with_size(height: :fit, (columns, _) => {
-      ui.label(wording.stack_list(found.offers.map(offer => offer.stack), block, columns))
-    })
+    else => if order is some(wanted) {
+      ui.with_size(height: :fit, (columns, _) => offers_cell(block, found, wanted, columns))
+    }
   }
+}
+
+fn offers_cell(block: Block, found: Match, order: Order, columns: Size) {
+  stacks = found.offers.map(offer => offer.stack) + found.plan.map(share => share.stack)
+  if not falls_short(found, order) { return ui.label(wording.stack_list(stacks, block, columns)) }
+
+  mark = wording.shortfall(total(found.plan), order)
+  beside = wording.stack_list(stacks, block, columns - mark.size - 2)
+  if not beside.starts_with("and") { return ui.label("{mark}: {beside}", short) }
+
+  // There's no room to name a slab beside the mark, so the row takes another line.
+  ui.text(mark, short)
+  ui.label(wording.stack_list(stacks, block, columns), short)
 }

@@ -21,6 +21,13 @@ pub fn order_summary(order: Order) -> Text {
   "{panels} of {order.length} × {order.width} mm, {veins}"
 }
 
+pub fn offers_title(order: Order) -> Text {
+  kind = if order.needs_plan() { "Planned" } else { "Suitable" }
+  "{kind} {if order.is_mirrored { "pairs" } else { "slabs" }}"
+}
+
+pub fn shortfall(given: Int, order: Order) -> Text { "only {given} of {order.quantity}" }
+
 // Such as "4" for a slab, or "4+5" for a pair.
 pub fn stack_numbers(stack: Stack, block: Block) -> Text {
   stack.slabs(block).map(slab => "{slab.number}").join("+")

@@ -1,0 +1,82 @@
+// Orders of several panels, from the keys to the screen.
+import ./session { frame_of }
+
+const sample: Str = embed "../sample/quarry.csv"
+const header = "block,stone,slab,length,height,veins,trim,flaws,face\n"
+
+// The screen's lines, without the border or the spacing.
+fn lines_after(stock: Str, keys: Str, size: (Int, Int) = (80, 24)) -> List<Text> {
+  frame_of(stock, keys, size)
+    .text()
+    .lines()
+    .map(line => line.replace("│", "").words().list().join(" "))
+}
+
+fn heading(lines: [Text]) -> Str { lines[4] }
+
+// Each block's name, and what follows its largest size.
+fn rows(lines: [Text]) -> List<Text> {
+  lines[6..].filter_map(line => {
+    after_length = try line.cut_text(" × ").1
+    "{line.cut(' ').0} {after_length.cut(' ').1 else ""}"
+  })
+}
+
+test "the list has the blocks that fill the order, and then those that fall short" {
+  lines = lines_after(sample, "1200x600\t12")
+  expect heading(lines).contains("Suitable: 4 of 8 blocks")
+  expect rows(lines) == [
+    "CA-114 1, 2, 3, 4",
+    "CA-131 1, 2, 3, 4",
+    "ST-207 4, 7",
+    "PA-402 1, 2, 4",
+    "ST-212 only 7 of 12: 1, 3, 5",
+    "NM-340 only 7 of 12: 11, 12, 13, 14",
+  ]
+}
+
+test "a mirrored order counts pairs" {
+  lines = lines_after(sample, "1200x600\t12c8m")
+  expect lines[2].starts_with("8 mirrored pairs of 1200 × 600 mm")
+  expect heading(lines).contains("Suitable: 2 of 8 blocks")
+  expect rows(lines) == [
+    "CA-114 1+2, 3+4, 5+6",
+    "ST-207 3+4, 7+8",
+    "PA-402 only 7 of 8: 1+2, 3+4",
+    "CA-131 only 6 of 8: 1+2, 3+4",
+    "NM-340 only 3 of 8: 11+12, 13+14",
+  ]
+}
+
+test "a wider saw can leave a block short, and then the heading doesn't count it" {
+  stock = header + "A,Nero,1,2005,600,horizontal,0,,front"
+  expect rows(lines_after(stock, "1000x600\t2")) == ["A 1"]
+  lines = lines_after(stock, "1000x600\t2\t6")
+  expect heading(lines).contains("Suitable: 0 of 1 block") and rows(lines) == ["A only 1 of 2: 1"]
+}
+
+test "a bad quantity or saw lists the whole sample" {
+  (keys, name) = each(
+    ("\t0", "Quantity"),
+    ("\t1000", "Quantity"),
+    ("\t2x", "Quantity"),
+    ("\t\t51", "Saw"),
+    ("\t\t3.5", "Saw"),
+  )
+  lines = lines_after(sample, "1200x600{keys}")
+  expect lines[2].starts_with("{name}: ") and heading(lines).contains("In stock: 8 blocks")
+  expect rows(lines).size == 8
+}
+
+test "an order for one has no plan, and the saw changes none of its cuts" {
+  expect rows(lines_after(sample, "1200x600\t0\t51c\t\tc"))[0] == "CA-114 1, 2, 3, 4, 5, 6"
+  open = lines_after(sample, "1200x600\r", (80, 80))
+  expect lines_after(sample, "1200x600\r" + each("\t\t50", "\t1"), (80, 80))[2..] == open[2..]
+}
+
+test "long names push out neither the shortfall nor the count of slabs" {
+  names = "{"A".repeat(20)},{"B".repeat(20)}"
+  stock = header + List.filled_by(50, at => "{names},{at},1000,600,horizontal,0,,front").join("\n")
+  lines = lines_after(stock, "1000x600\t99")
+  expect lines[6].ends_with("only 50 of 99") and lines[7] == "0, 1 and 48 more"
+}
