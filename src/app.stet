@@ -1,6 +1,7 @@
 // The state of the interface, and what the salesperson can do to it.
 import ./form { Field, Form }
 import ./plan { planned_blocks }
+import ./plan_survey { survey_plan }
 import ./search { Match, is_shortlist, lists, shortlist }
 import ./stock { Block }
 import ./survey { Finding, is_survey, shows_as_suitable, survey }
@@ -24,14 +25,15 @@ pub type App {
 
   // Nor are the pictures.
   claim if @opened is some(open) {
-    open.block < @blocks.size and open.value == open_block(@blocks.value, open.block, @form)
+    open.block < @blocks.size
+      and open.value == open_block(@blocks.value, @matches.value, open.block, @form)
   }
 
   // Both follow the rules, for the order that's in the form.
   claim if @form.order() is some(order) and not order.needs_plan() {
     is_shortlist(@matches.value, @blocks.value, order)
   }
-  claim if @opened is some(open) {
+  claim if @opened is some(open) and not (@form.order() is some(order) and order.needs_plan()) {
     open.block < @blocks.size and is_survey(open.findings, @blocks.value[open.block], @form.order())
   }
 
@@ -44,7 +46,12 @@ fn matches_for(blocks: [Block], form: Form) -> List<Match> {
   List.filled_by(blocks.size, block => Match { block, offers: [] })
 }
 
-fn open_block(blocks: [Block], block: Size, form: Form) -> OpenBlock {
+fn open_block(blocks: [Block], matches: [Match], block: Size, form: Form) -> OpenBlock {
+  if form.order() is some(order) and order.needs_plan() {
+    plan = matches.first_where(found => found.block == block)?.plan else []
+    return OpenBlock { block, findings: survey_plan(blocks[block], order, plan) }
+  }
+
   OpenBlock { block, findings: survey(blocks[block], form.order()) }
 }
 
@@ -69,14 +76,16 @@ pub fn App.set_form(edit self, form: Form) {
   @form = form
   @matches = Frozen.of(matches_for(@blocks.value, form))
   @selected = @matches.value.find_where(found => found.block == selected_block) else 0
-  if @opened?.block is some(block) { @opened = Frozen.of(open_block(@blocks.value, block, form)) }
+  if @opened?.block is some(block) {
+    @opened = Frozen.of(open_block(@blocks.value, @matches.value, block, form))
+  }
 }
 
 pub fn App.open_selected(edit self) {
   claim if (old @matches).value.get(old @selected) is some(found) { @opened?.block == found.block }
 
   found = @matches.value.get(@selected) else return
-  @opened = Frozen.of(open_block(@blocks.value, found.block, @form))
+  @opened = Frozen.of(open_block(@blocks.value, @matches.value, found.block, @form))
 }
 
 pub fn App.close_block(edit self) { @opened = none }

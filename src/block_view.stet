@@ -33,14 +33,14 @@ pub fn show(block: Block, findings: [Finding], order: Order?) {
 
   // The harm that must never happen: the cutter is given numbers that don't suit the slab that's
   // named with them.
-  claim before caption(page) {
+  claim before caption(page, _) {
     if page.outcome is :fits(cut, _) {
       order is some(wanted) and can_cut(page.slab, wanted, cut.lay, cut.panel)
     }
   }
 
   // No slab is captioned or drawn with another's cut, or from the wrong side.
-  claim before caption(page) {
+  claim before caption(page, _) {
     is_found(block, findings, page.slab, page.face, page.outcome)
   }
 
@@ -72,7 +72,9 @@ fn gallery(block: Block, findings: [Finding], shows_pairs: Bool, columns: Size, 
 // Draws pages side by side, with their bottom edges in line.
 fn shelf(pages: [Page], page_width: Size, scale: Scale) {
   ui.row(gap: 1, () => {
-    for page in pages { ui.column(width: :fixed(page_width), () => caption(page)) }
+    for page in pages {
+      ui.column(width: :fixed(page_width), () => caption(page, page_width))
+    }
   })
 
   rows =
@@ -86,19 +88,27 @@ fn shelf(pages: [Page], page_width: Size, scale: Scale) {
   })
 }
 
-fn caption(page: Page) {
+fn caption(page: Page, columns: Size) {
   claim before ui.label(content, _, _, _, _) { content.ends_with(page.title()) }
-  claim before ui.text(content, _, _, _) { content == page.verdict() }
+  claim before ui.text(content, _, _, _) {
+    any line in page.verdicts() {
+      content
+        == if page.outcome is :planned(_, _, _) { wording.folded(line, columns) } else { line }
+    }
+  }
 
   (mark, style) = match page.outcome {
-    :no_order => ("", Style {})
-    :fits(_, _) => ("✓ ", Style { color: :green })
+    :no_order | :spare(_) => ("", Style {})
+    :fits(_, _) | :planned(_, _, _) => ("✓ ", Style { color: :green })
     :misfit(_) => ("✗ ", Style { color: :red })
   }
 
   align: ui.Align = if page.is_left_page { :right } else { :left }
   ui.label("{mark}{page.title()}", Style { bold: true }, align)
-  ui.text(page.verdict(), style, align)
+  for line in page.verdicts() {
+    is_planned = page.outcome is :planned(_, _, _)
+    ui.text(if is_planned { wording.folded(line, columns) } else { line }, style, align)
+  }
 }
 
 fn legend() {

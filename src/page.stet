@@ -45,14 +45,19 @@ pub fn Page.title(self) -> Text {
   "Slab {@slab.number}, {@face.name}, {@slab.length} × {@slab.height}"
 }
 
-// Says where to cut the panel, or why there's none.
-pub fn Page.verdict(self) -> Text {
-  claim if @outcome is :fits(cut, _) { directs_to(result, @slab, @face, cut.panel) }
+// Says where to cut each panel, a line for each, or why there's none.
+pub fn Page.verdicts(self) -> List<Text> {
+  claim if @outcome is :fits(cut, _) {
+    result is [line] and directs_to(line, @slab, @face, cut.panel)
+  }
 
   match @outcome {
-    :no_order => wording.slab_summary(@slab)
-    :fits(cut, _) => position(cut.panel, @face)
-    :misfit(reason) => reason.message
+    :no_order => [wording.slab_summary(@slab)]
+    :fits(cut, _) => [position(cut.panel, @face)]
+    :planned(first_number, panels, _) =>
+      List.filled_by(panels.size, at => { "{first_number + at}: {position(panels[at], @face)}" })
+    :spare(_) => ["spare"]
+    :misfit(reason) => [reason.message]
   }
 }
 

@@ -80,3 +80,78 @@ test "long names push out neither the shortfall nor the count of slabs" {
   lines = lines_after(stock, "1000x600\t99")
   expect lines[6].ends_with("only 50 of 99") and lines[7] == "0, 1 and 48 more"
 }
+
+const tall = (80, 120)
+
+// One block, whose slabs are numbered from 1. Each is given from its length on.
+fn block_file(slabs: [Text]) -> Text {
+  header + List.filled_by(slabs.size, at => "A,Nero,{at + 1},{slabs[at]}").join("\n")
+}
+
+// The titles and what's under them, without the pictures, for a block that's opened after the keys.
+fn captions(stock: Str, keys: Str, size: (Int, Int) = tall) -> List<Text> {
+  words = ["Slab", "–", "spare", "Flaws", "Too small", "veins would", "neighbouring"]
+  lines_after(stock, keys + "\r", size)[5..].filter(line => words.any(word => line.contains(word)))
+}
+
+test "a plan comes first, with its panels numbered through it, and the other slabs are spare" {
+  stock =
+    block_file([1000, 3010, 2005, 3010, 999].map(length => "{length},600,horizontal,0,,front"))
+  expect heading(lines_after(stock, "1000x600\t5\r"))
+    .contains("Block A, Nero: 5 panels from 2 slabs")
+  expect captions(stock, "1000x600\t5") == [
+    "✓ Slab 2, front, 3010 × 600 ✓ Slab 3, front, 2005 × 600",
+    "1: 0–1000 from left, 0–600 up 4: 0–1000 from left, 0–600 up",
+    "2: 1005–2005 from left, 0–600 up 5: 1005–2005 from left, 0–600 up",
+    "3: 2010–3010 from left, 0–600 up",
+    "Slab 1, front, 1000 × 600 Slab 4, front, 3010 × 600",
+    "spare spare",
+    "✗ Slab 5, front, 999 × 600",
+    "Too small once it's trimmed",
+  ]
+  expect captions(stock, "1000x600\t2").join(" ").count("spare") == 3
+  expect heading(lines_after(stock, "1000x600\t10\r")).contains("only 9 of 10 panels from 4 slabs")
+}
+
+fn flawed_at_both_ends() -> Text {
+  block_file([
+    "3010,600,horizontal,0,2005 0 1005 600,front",
+    "3010,600,horizontal,0,,front",
+    "3010,600,horizontal,0,,front",
+    "3010,600,horizontal,0,2005 0 1005 600,back",
+  ])
+}
+
+test "a pair's halves share their numbers, and each is measured on its own face" {
+  expect captions(flawed_at_both_ends(), "1000x600m\t" + each("4", "5")) == [
+    "✓ Slab 1, back, 3010 × 600 ✓ Slab 2, front, 3010 × 600",
+    "1: 0–1000 from right, 0–600 up 1: 0–1000 from left, 0–600 up",
+    "2: 1005–2005 from right, 0–600 up 2: 1005–2005 from left, 0–600 up",
+    "✓ Slab 3, back, 3010 × 600 ✓ Slab 4, front, 3010 × 600",
+    "3: 1005–2005 from right, 0–600 up 3: 1005–2005 from left, 0–600 up",
+    "4: 2010–3010 from right, 0–600 up 4: 2010–3010 from left, 0–600 up",
+  ]
+}
+
+test "a slab is spare if it could give a pair with a neighbour, even one that's in the plan" {
+  expect captions(flawed_at_both_ends(), "1000x600m\t3")[4..]
+    == ["Slab 1, front, 3010 × 600", "spare", "Slab 4, back, 3010 × 600", "spare"]
+}
+
+test "a slab that gives no pair has its reason, and a block that gives none stays open" {
+  stock = block_file(["1000,600,horizontal,0,,front", "1000,600,vertical,0,,front"])
+    + "\nA,Nero,9,1000,600,horizontal,0,,front"
+  lines = lines_after(stock, "\r1000x600m\t2", tall)
+  expect heading(lines).contains("none of 2 pairs")
+  expect lines.count(line => line == "The veins would run the wrong way") == 2
+  expect lines.count(line => line == "No neighbouring slab in stock") == 1
+}
+
+test "measurements are never broken inside a range" {
+  columns = each(24, 31, 40, 47, 50, 56, 63, 70)
+  words = lines_after(flawed_at_both_ends(), "1000x600m\t4\r", (columns, 120)).join(" ").words()
+  ranges = words.filter(word => word.contains("–"))
+  expect ranges.size == 16 and ranges.count(range => range == "0–600") == 8
+  expect ranges.count(range => range == "1005–2005") == 4
+    and ranges.count(range => range == "2010–3010") == 2
+}

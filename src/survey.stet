@@ -12,7 +12,13 @@ pub table Misfit | message: Str {
   flawed         | "Flaws are in the way"
 }
 
-pub type Outcome = no_order | fits(cut: Cut, usable: List<Rect>) | misfit(Misfit)
+// Only an order for one `fits`. For several, a slab that suits is either planned or spare.
+pub type Outcome =
+  | no_order
+  | fits(cut: Cut, usable: List<Rect>)
+  | planned(first_number: Int, panels: List<Rect>, usable: List<Rect>)
+  | spare(usable: List<Rect>)
+  | misfit(Misfit)
 
 pub data Finding { stack: Stack, outcome: Outcome }
 
@@ -58,7 +64,7 @@ pub spec fn is_right(finding: Finding, block: Block, order: Order?) -> Bool {
   number = block.slabs[first].number
   wanted = order else return finding.outcome is :no_order and first == last
   match finding.outcome {
-    :no_order => false
+    :no_order | :planned(_, _, _) | :spare(_) => false
     :fits(cut, usable) => {
       is_sound(Offer { stack: finding.stack, cut }, block, wanted)
         and is_first_choice(cut, block.slabs[first..last + 1], wanted)
@@ -191,7 +197,7 @@ fn ends_a_pair(block: Block, position: Size) -> Bool {
   position > 0 and stack_from(block, position - 1, is_mirrored: true) is not none
 }
 
-fn all_usable_areas(stack: [Slab], order: Order) -> List<Rect> {
+pub fn all_usable_areas(stack: [Slab], order: Order) -> List<Rect> {
   require not stack.is_empty()
   claim every x: Int, y: Int {
     (any area in result { covers(area, x, y) }) == any lay: Lay, panel: Rect {
@@ -203,7 +209,7 @@ fn all_usable_areas(stack: [Slab], order: Order) -> List<Rect> {
 }
 
 // Finds the reason by asking again, as if there were no flaws, and then no veins either.
-fn why_not(stack: [Slab], order: Order) -> Misfit {
+pub fn why_not(stack: [Slab], order: Order) -> Misfit {
   require not stack.is_empty()
   claim explains(result, stack, order)
 

@@ -6,6 +6,7 @@ fn outcomes(block: Block, order: Order?) -> List<Text> {
     word = match finding.outcome {
       :no_order => "shown"
       :fits(_, _) => "fits"
+      :planned(_, _, _) | :spare(_) => panic("that's only for a plan")
       :misfit(reason) => reason.name
     }
 

@@ -54,6 +54,10 @@ pub fn largest_size(block: Block) -> Text {
 
 pub fn block_title(block: Block, findings: [Finding], order: Order?) -> Text {
   name = if block.stone.is_empty() { block.name } else { "{block.name}, {block.stone}" }
+  if order is some(wanted) and wanted.needs_plan() {
+    return "Block {name}: {plan_summary(findings, wanted)}"
+  }
+
   suitable = findings.count(finding => finding.outcome is :fits(_, _))
   count = match order?.is_mirrored {
     none => block.slabs.size.with_noun("slab", "slabs")
@@ -62,6 +66,42 @@ pub fn block_title(block: Block, findings: [Finding], order: Order?) -> Text {
   }
 
   "Block {name}: {count}"
+}
+
+// Such as "12 panels from 4 slabs", or "only 7 of 8 pairs from 4 slabs".
+fn plan_summary(findings: [Finding], order: Order) -> Text {
+  var given = 0, slabs = 0
+  for finding in findings {
+    if finding.outcome is :planned(_, panels, _) {
+      given += panels.size
+      slabs += finding.stack.last - finding.stack.first + 1
+    }
+  }
+
+  unit = if order.is_mirrored { "pairs" } else { "panels" }
+  if given == 0 { return "none of {order.quantity} {unit}" }
+  amount = if given < order.quantity { shortfall(given, order) } else { "{given}" }
+  "{amount} {unit} from {slabs.with_noun("slab", "slabs")}"
+}
+
+// Breaks a panel's measurements to fit, at the comma and then at spaces. Left to itself, the widget
+// would also break at the dash in a range.
+pub fn folded(line: Str, columns: Int) -> Text {
+  if line.char_count() <= columns { return line }
+  var lines = List<Text>()
+  for phrase in line.replace(", ", ",\n").lines() {
+    for at, word in phrase.words().list() {
+      if at > 0
+          and edit lines.last() is some(last)
+          and last.char_count() + word.char_count() < columns {
+        last.add(" {word}")
+      } else {
+        lines.push(word)
+      }
+    }
+  }
+
+  lines.join("\n")
 }
 
 pub fn slab_summary(slab: Slab) -> Text {
