@@ -1,5 +1,6 @@
-import ./fixtures { block_of, one_panel, rect, slab_with }
+import ./fixtures { block_of, one_panel, plain_slab, rect, slab_with }
 import ./model { Sketch, Wish, file_of, places }
+import ./layout { best_layout }
 import ./order { Order }
 import ./stock_file
 import ./survey { survey }
@@ -118,6 +119,69 @@ test "each cell shows what's in its stone" (
       expect glyph != '░' and (glyph == '╳') == is_flawed
       expect (is_panel or glyph == '·') == (is_usable and not is_flawed)
       expect if is_panel { in_panel > 0 } else { in_panel < squares.size }
+    }
+  }
+}
+
+fn plan_lines(slab: Slab, order: Order, first_number: Int, scale: Scale, face: Face) -> List<Text> {
+  panels = best_layout([slab], order).panels(order, order.quantity)
+  outcome = Outcome.planned(first_number, panels, [slab.outline()])
+  draw(slab, outcome, scale, face)
+    .text()
+    .lines()
+    .map(line => "{line.trim()}")
+    .filter(line => not line.is_empty())
+}
+
+test "a plan's panels are numbered, and read forward from either face" {
+  order = Order { ..one_panel(1000, 600), quantity: 3 }
+  expect plan_lines(plain_slab(3500, 600), order, 9, 100, :front) == [
+    "══════════·═════════·═════════·····", "════9═════·═══10════·═══11════·····",
+    "══════════·═════════·═════════·····",
+  ]
+  expect plan_lines(plain_slab(3500, 600), order, 9, 100, :back)[1]
+    == "·····════11═══·════10═══·═════9════"
+}
+
+test "panels with no cell between them look different" {
+  order = Order { ..one_panel(400, 400), quantity: 5, saw: 0 }
+  expect plan_lines(plain_slab(1200, 800), order, 1, 100, :front) == [
+    "────════····",
+    "─4──═5══····",
+    "════────════",
+    "═1══─2──═3══",
+  ]
+}
+
+test "a number is left out if it would be cut short, or run into another" {
+  order = Order { ..one_panel(100, 200), quantity: 5, saw: 0 }
+  expect plan_lines(plain_slab(500, 200), order, 6, 100, :front) == ["6─8─═"]
+}
+
+test "a spare slab shows its usable stone, and no panel" {
+  text = draw(plain_slab(400, 200), :spare([rect(0, 0, 200, 200)]), 100, :front).text()
+  expect text.count("·") == 2 and not text.contains("═")
+}
+
+type CellsWide = Int where 10 <= it <= 45
+type SawWidth = Int where 0 <= it <= 12
+
+test "panels as large as a cell are all drawn, and none looks like its neighbour" (
+  length: CellsWide,
+  half_width: CellsWide,
+  saw: SawWidth,
+  cracks: [(CellsWide, CellsWide); 2],
+) {
+  flaws = cracks.map(((x, y)) => rect(3 * x, 3 * y, 3 * x + 1, 3 * y + 9))
+  slab = Slab { ..plain_slab(160, 200), flaws }
+  order = Order { ..one_panel(length, 2 * half_width), quantity: 999, saw }
+  panels = best_layout([slab], order).panels(order, order.quantity)
+  tiles = paint_slab(slab, :planned(1, panels, []), 10, :front).tiles
+  expect Set.of(tiles.map((_, tile) => tile.number)).size == panels.size
+  for (column, row), tile in tiles {
+    for cell in [(column + 1, row), (column, row + 1)] {
+      other = tiles.get(cell) else continue
+      expect other.number == tile.number or other.look != tile.look
     }
   }
 }
