@@ -1,4 +1,5 @@
 // The screen for an open block, which draws each slab, or each pair as an open book.
+import bytes { Bytes, encode_to, try_decode }
 import extra/term_ui as ui
 import extra/tui { Run, Style }
 import ./cutting { can_cut }
@@ -55,22 +56,63 @@ pub fn show(block: Block, findings: [Finding], order: Order?) {
   })
 }
 
+// The finding that Right or Left last brought to the top. A shelf always starts with it.
+type Jump { to: Size? = none }
+Jump is Bytes
+
 fn gallery(block: Block, findings: [Finding], shows_pairs: Bool, columns: Size, rows: Size) {
   pages_abreast = 2 * max(columns / columns_for_two, 1)
-  findings_abreast = if shows_pairs { pages_abreast / 2 } else { pages_abreast }
+  abreast = if shows_pairs { pages_abreast / 2 } else { pages_abreast }
   page_width = max(columns / pages_abreast - 1, 1)  // This leaves gaps, and room for a scrollbar.
-  scale = picture.scale_to_fit(block.slabs, page_width, rows - caption_rows)
+  scale = picture.scale_to_fit(block.slabs, page_width, rows - rows_for_caption(findings, rows))
 
-  ui.scroll_list("slabs", findings.size.ceil_div(findings_abreast), position => {
-    shown = findings[position * findings_abreast..].first_items(findings_abreast)
-    var pages = List<Page>()
-    for finding in shown { pages.append(pages_of(block, finding)) }
-    shelf(pages, page_width, scale)
+  ui.with_state("jump", "", Jump {}, try_decode<Jump>, encode_to<Jump>, (edit jump) => {
+    shelves = Shelves.starting_one_at(jump.to else 0, abreast)
+    count = shelves.holding(findings.size - 1) + 1
+    ui.scroll_list("slabs", count, position => {
+      var pages = List<Page>()
+      for finding in findings[
+        shelves.start(position)..min(shelves.start(position + 1), findings.size)
+      ] {
+        pages.append(pages_of(block, finding))
+      }
+
+      // After a jump, the last shelf fills the screen, so that any of them can be at the top.
+      is_padded = jump.to is not none and position == count - 1
+      shelf(pages, page_width, scale, if is_padded { rows } else { 0 })
+    })
+
+    if jump_key() is some(step) {
+      to = (shelves.start(ui.visible_items("slabs").0) + step).clamp(0, findings.size - 1)
+      jump.to = to
+      ui.scroll_to("slabs", Shelves.starting_one_at(to, abreast).holding(to))
+    }
   })
 }
 
+fn jump_key() -> Int? {
+  if ui.is_pressed(:right) { 1 } else if ui.is_pressed(:left) { -1 } else { none }
+}
+
+// A plan has a line for each panel. Its pictures make room for those, but only for a few.
+fn rows_for_caption(findings: [Finding], rows: Size) -> Int {
+  lines =
+    findings.map(finding => if finding.outcome is :planned(_, panels, _) { panels.size } else { 1 })
+  caption_rows + min((lines.max() else 1) - 1, rows / 8)
+}
+
+// How findings are put on shelves. The first shelf has `missing` fewer than the others.
+data Shelves { abreast: Int, missing: Int }
+
+fn Shelves.starting_one_at(finding: Int, abreast: Int) -> Shelves {
+  Shelves { abreast, missing: (-finding).floor_mod(abreast) }
+}
+
+fn Shelves.start(self, position: Int) -> Int { max(position * @abreast - @missing, 0) }
+fn Shelves.holding(self, finding: Int) -> Int { (finding + @missing).floor_div(@abreast) }
+
 // Draws pages side by side, with their bottom edges in line.
-fn shelf(pages: [Page], page_width: Size, scale: Scale) {
+fn shelf(pages: [Page], page_width: Size, scale: Scale, least_rows: Size) {
   ui.row(gap: 1, () => {
     for page in pages {
       ui.column(width: :fixed(page_width), () => caption(page, page_width))
@@ -79,7 +121,7 @@ fn shelf(pages: [Page], page_width: Size, scale: Scale) {
 
   rows =
     pages.map(page => picture.size_of(page.slab, scale).1).max() else panic("a shelf isn't empty")
-  ui.canvas(height: :fixed(rows + 1), (edit frame) => {
+  ui.canvas(height: :fixed(max(rows + 1, least_rows - 2)), (edit frame) => {
     for position, page in pages {
       drawn = picture.draw(page.slab, page.outcome, scale, page.face)
       indent = if page.is_left_page { max(page_width - drawn.columns, 0) } else { 0 }

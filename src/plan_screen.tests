@@ -155,3 +155,39 @@ test "measurements are never broken inside a range" {
   expect ranges.count(range => range == "1005–2005") == 4
     and ranges.count(range => range == "2010–3010") == 2
 }
+
+const right = "\x1b[C"
+const left = "\x1b[D"
+
+test "Right and Left bring the next and the previous pair to the top, on any screen" {
+  size = each((80, 24), (80, 100), (200, 50))
+  keys = "1200x600\t12c8m\r"
+  expect lines_after(sample, keys, size)[5].starts_with("✓ Slab 1, back")
+  expect lines_after(sample, keys + right, size)[5].starts_with("✓ Slab 3, back")
+  expect lines_after(sample, keys + right + left, size)[5].starts_with("✓ Slab 1, back")
+}
+
+test "the sample's pairs give four, three and one" {
+  lines = captions(sample, "1200x600\t12c8m")
+  expect lines.map(line => line.cut_text(", back").0.cut(':').0)
+    == ["✓ Slab 1", "1", "2", "3", "4", "✓ Slab 3", "5", "6", "7", "✓ Slab 5", "8"]
+}
+
+// The number of the slab at the top left.
+fn top_slab(keys: Str) -> Text {
+  stock = block_file(List.filled(4, "1000,300,horizontal,0,,front"))
+  lines_after(stock, keys, (80, 16))[5].cut_text("Slab ").1?.cut(',').0
+    else panic("no title is there")
+}
+
+test "they go a slab at a time, at any quantity, and stop at the ends" {
+  keys = each("", "1000x300", "1000x300\t3") + "\r"
+  expect [1, 2, 3, 4].map(presses => top_slab(keys + right.repeat(presses))) == ["2", "3", "4", "4"]
+  expect top_slab(keys + right.repeat(4) + left) == "3" and top_slab(keys + left) == "1"
+}
+
+test "a jump starts from wherever scrolling has got to, and a new order from the top" {
+  expect top_slab("\r{right}{right}{right}\x1b[H{right}") == "2"
+  expect top_slab("\r{right}\x1b[B{right}") == "3"
+  expect top_slab("\r{right}\t") == "2" and top_slab("\r{right}v") == "1"
+}

@@ -31,7 +31,7 @@ pub fn show(edit app: App) {
 
   shared_keys(edit app)
   ui.row(gap: 2, () => {
-    ui.label(if app.opened is none { "↑↓ choose" } else { "↑↓ scroll" }, style: muted)
+    ui.label(if app.opened is none { "↑↓ choose" } else { "↑↓ scroll  ←→ jump" }, style: muted)
     ui.key_help()
   })
 }

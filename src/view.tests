@@ -202,10 +202,11 @@ test "a slab that was measured on its back is shown from the back" {
 }
 
 type Side = Int where 0 <= it <= 90
-type Press = Int where 0 <= it < 12
+type Press = Int where 0 <= it < 17
 
 test "no keys or screen size make it panic" (presses: List<Press>, columns: Side, rows: Side) {
-  keys = ["1", "600", "x", "2000x600", "c", "v", "m", "\r", escape, backspace, down, end]
+  keys = ["1", "600", "x", "2000x600", "c", "v", "m", "\r", escape, backspace, down, end][..]
+    + ["\t", "\x1b[C", "\x1b[D", "2000x600\t12\r", "90x60\t999\r"]
   _ = frame_after(presses.first_items(12).map(press => keys[press]).join(""), (columns, rows / 3))
 }
 
