@@ -1,5 +1,5 @@
 // The screen for an open block, which draws each slab, or each pair as an open book.
-import bytes { Bytes, encode_to, try_decode }
+import bytes { encode_to, try_decode }
 import extra/term_ui as ui
 import extra/tui { Run, Style }
 import ./cutting { can_cut }
@@ -56,18 +56,15 @@ pub fn show(block: Block, findings: [Finding], order: Order?) {
   })
 }
 
-// The finding that Right or Left last brought to the top. A shelf always starts with it.
-type Jump { to: Size? = none }
-Jump is Bytes
-
 fn gallery(block: Block, findings: [Finding], shows_pairs: Bool, columns: Size, rows: Size) {
   pages_abreast = 2 * max(columns / columns_for_two, 1)
   abreast = if shows_pairs { pages_abreast / 2 } else { pages_abreast }
   page_width = max(columns / pages_abreast - 1, 1)  // This leaves gaps, and room for a scrollbar.
   scale = picture.scale_to_fit(block.slabs, page_width, rows - rows_for_caption(findings, rows))
 
-  ui.with_state("jump", "", Jump {}, try_decode<Jump>, encode_to<Jump>, (edit jump) => {
-    shelves = Shelves.starting_one_at(jump.to else 0, abreast)
+  // The state is the finding that Right or Left last brought to the top. A shelf starts with it.
+  ui.with_state<Size?>("jump", "", none, try_decode<Size?>, encode_to<Size?>, (edit jumped_to) => {
+    shelves = Shelves.starting_one_at(jumped_to else 0, abreast)
     count = shelves.holding(findings.size - 1) + 1
     ui.scroll_list("slabs", count, position => {
       var pages = List<Page>()
@@ -78,13 +75,13 @@ fn gallery(block: Block, findings: [Finding], shows_pairs: Bool, columns: Size, 
       }
 
       // After a jump, the last shelf fills the screen, so that any of them can be at the top.
-      is_padded = jump.to is not none and position == count - 1
+      is_padded = jumped_to is not none and position == count - 1
       shelf(pages, page_width, scale, if is_padded { rows } else { 0 })
     })
 
     if jump_key() is some(step) {
       to = (shelves.start(ui.visible_items("slabs").0) + step).clamp(0, findings.size - 1)
-      jump.to = to
+      jumped_to = to
       ui.scroll_to("slabs", Shelves.starting_one_at(to, abreast).holding(to))
     }
   })

@@ -2,16 +2,16 @@
 import ./cutting { usable_areas }
 import ./geometry { Extent, Rect }
 import ./order { Lay, Order }
-import ./packing { Pile, Pitch, Point, pack }
+import ./packing { Packing, Pitch, Point, pack }
 import ./stock { Slab }
 
 // A bridge saw cuts straight across, so panels share a bottom edge, or else a left edge.
 type Lines = rows | columns
 
-// The pile's points are the panels' bottom left corners. For columns, x and y are swapped.
-pub type Layout { lay: Lay, lines: Lines, pile: Pile }
+// The packing's points are the panels' bottom left corners. For columns, x and y are swapped.
+pub type Layout { lay: Lay, lines: Lines, packing: Packing }
 
-pub fn Layout.size(self) -> Int { @pile.size }
+pub fn Layout.size(self) -> Int { @packing.size }
 
 // Returns a layout with the most panels, or with at least as many as were ordered. A tie goes to
 // flat panels, and then to rows.
@@ -34,7 +34,7 @@ fn layout_with_lay(stack: [Slab], order: Order, lay: Lay) -> Layout {
 
 fn layout_in(areas: [Rect], order: Order, lay: Lay, lines: Lines) -> Layout {
   spots = areas.map(area => corners_in(area, order.extent(lay), lines))
-  Layout { lay, lines, pile: pack(spots, pitch_of(order, lay, lines), order.quantity) }
+  Layout { lay, lines, packing: pack(spots, pitch_of(order, lay, lines), order.quantity) }
 }
 
 // Returns every place for the corner of a panel that's inside the area.
@@ -56,7 +56,7 @@ fn pitch_of(order: Order, lay: Lay, lines: Lines) -> Pitch {
 
 // Returns the first panels, a row or a column at a time, from the bottom left.
 pub fn Layout.panels(self, order: Order, count: Size) -> List<Rect> {
-  @pile.points(count).map(corner => panel_at(corner, order.extent(@lay), @lines))
+  @packing.points(count).map(corner => panel_at(corner, order.extent(@lay), @lines))
 }
 
 fn panel_at(corner: Point, extent: Extent, lines: Lines) -> Rect {

@@ -1,14 +1,14 @@
 import ./fixtures { rect }
 
 test "a poor row is left out if it's in the way of a better one" {
-  pile = pack([rect(0, 0, 1, 1), rect(0, 4, 11, 5)], Pitch { across: 10, up: 5 }, 9)
-  expect pile.points(9) == [Point { x: 0, y: 4 }, Point { x: 10, y: 4 }]
+  packing = pack([rect(0, 0, 1, 1), rect(0, 4, 11, 5)], Pitch { across: 10, up: 5 }, 9)
+  expect packing.points(9) == [Point { x: 0, y: 4 }, Point { x: 10, y: 4 }]
 }
 
 test "the largest area takes no longer than a small one" {
-  pile = pack([rect(0, 0, max_millimetres, max_millimetres)], Pitch { across: 1, up: 1 }, 999)
-  expect pile.size == max_millimetres * max_millimetres
-  expect pile.points(2) == [Point { x: 0, y: 0 }, Point { x: 1, y: 0 }]
+  packing = pack([rect(0, 0, max_millimetres, max_millimetres)], Pitch { across: 1, up: 1 }, 999)
+  expect packing.size == max_millimetres * max_millimetres
+  expect packing.points(2) == [Point { x: 0, y: 0 }, Point { x: 1, y: 0 }]
 }
 
 test "a row may be at the very top" {
@@ -29,7 +29,7 @@ fn model_best(weights: [Int], step: Int) -> Int {
   best[0]
 }
 
-test "a pile has as many points as trying every place finds" (
+test "a packing has as many points as trying every place finds" (
   marks: [(Place, Place, Span, Span); 7],
   across: Span,
   up: Span,
@@ -41,9 +41,10 @@ test "a pile has as many points as trying every place finds" (
     model_best(row, across)
   })
 
-  pile = pack(spots, Pitch { across, up }, wanted)
-  points = pile.points(wanted)
-  expect points.size == min(model_best(rows, up), wanted) and points.size == min(pile.size, wanted)
+  packing = pack(spots, Pitch { across, up }, wanted)
+  points = packing.points(wanted)
+  expect points.size == min(model_best(rows, up), wanted)
+    and points.size == min(packing.size, wanted)
   for at, point in points {
     expect spots.any(spot => spot.contains(rect(point.x, point.y, point.x + 1, point.y + 1)))
     for other in points[..at] {
