@@ -1,5 +1,8 @@
 // Follows a stock file all the way to the screen, and reads that as a cutter would.
-import ./model { Patch, Sketch, Sketches, Wish, file_of, places, without_repeats }
+import ./model {
+  Patch, Saw, Sketch, Sketches, Wish, best_plan, file_of, is_layout, most_panels, places,
+  without_repeats,
+}
 import ./session { frame_of }
 import ./stock { Face }
 
@@ -68,7 +71,7 @@ fn Screen.floor_under(self, row: Int) -> Int {
     if word == "×" { tallest = max(tallest, squares(words[at + 1])) }
   }
 
-  row + 2 + tallest
+  row + 1 + @lines_under(row) + tallest
 }
 
 fn squares(word: Str) -> Int {
@@ -90,8 +93,23 @@ fn panel_marked_by(verdict: Str, sketch: Sketch, face: Face) -> Patch {
   Patch { x: min(ends[0], ends[1]), y: squares(low), across, up: squares(high) - squares(low) }
 }
 
-// Checks the caption and the picture of one slab of a stack, and returns the panel that they show.
-fn Screen.read_page(self, tick: (Int, Int), stack: [Sketch], half: Int, panels: [Patch]) -> Patch {
+// How many lines are between the titles in this row and their pictures.
+fn Screen.lines_under(self, row: Int) -> Int {
+  var count = 1
+  while @words(row + 1 + count).has("from") { count += 1 }
+  count
+}
+
+// Checks the caption and the picture of one slab of a stack, and returns the panels that they show.
+// A plan's panels have numbers, and each of these has to be there.
+fn Screen.read_page(
+  self,
+  tick: (Int, Int),
+  stack: [Sketch],
+  half: Int,
+  panels: [Patch],
+  labels: [Text] = [""],
+) -> List<Patch> {
   sketch = stack[half]
   is_left_page = stack.size == 2 and half == 0
   face: Face = if stack.size == 1 { sketch.face } else if is_left_page { :back } else { :front }
@@ -103,8 +121,13 @@ fn Screen.read_page(self, tick: (Int, Int), stack: [Sketch], half: Int, panels: 
   // A left page's numbers and picture end where its title does, and any other's start there.
   title_end = column + title.char_count()
   verdict_start = if is_left_page { title_end - caption_columns } else { column }
-  panel = panel_marked_by(@text(row + 1, verdict_start, caption_columns), sketch, face)
-  expect panels.has(panel)
+  marked = List.filled_by(labels.size, at => {
+    line = @text(row + 1 + at, verdict_start, caption_columns)
+    verdict = line.trim().strip_prefix(labels[at]) else panic("{line} isn't {labels[at]}")
+    panel_marked_by(verdict, sketch, face)
+  })
+
+  expect marked.all(panel => panels.has(panel))
 
   picture_start = if is_left_page { title_end - 1 - sketch.length * unit } else { column + 1 }
   floor = @floor_under(row)
@@ -115,8 +138,8 @@ fn Screen.read_page(self, tick: (Int, Int), stack: [Sketch], half: Int, panels: 
         "╳"
       } else if not sketch.is_kept(x, y) {
         "░"
-      } else if panel.has(x, y) {
-        "═║#"
+      } else if marked.find_where(panel => panel.has(x, y)) is some(at) {
+        if labels[at].is_empty() { "═║#" } else { "═║#─│+━┃%╌╎*{labels[at].trim_chars(":")}" }
       } else if panels.any(other => other.has(x, y)) {
         "·"
       } else {
@@ -127,11 +150,10 @@ fn Screen.read_page(self, tick: (Int, Int), stack: [Sketch], half: Int, panels: 
     }
   }
 
-  panel
+  marked
 }
 
-fn expect_screens(sketches: [Sketch], wish: Wish, is_mirrored: Bool, columns: Int) {
-  stock = file_of(sketches, unit)
+fn keys_for(wish: Wish, is_mirrored: Bool) -> Text {
   vein_keys = match wish.direction {
     :lengthwise => ""
     :crosswise => "v"
@@ -139,21 +161,34 @@ fn expect_screens(sketches: [Sketch], wish: Wish, is_mirrored: Bool, columns: In
   }
 
   mirror_key = if is_mirrored { "m" } else { "" }
-  order_keys = "{wish.length * unit}x{wish.width * unit}{vein_keys}{mirror_key}"
+  "{wish.length * unit}x{wish.width * unit}{vein_keys}{mirror_key}"
+}
 
+fn block_names(sketches: [Sketch]) -> List<Text> {
   var names = List<Text>()
   for sketch in sketches { names.push_unique(sketch.block.name) }
+  names
+}
 
-  list = Screen.after(order_keys, stock, columns)
-  rows = List
-    .filled_by(list.lines.size, row => list.words(row))
+fn Screen.block_rows(self) -> List<List<Text>> {
+  List
+    .filled_by(@lines.size, row => @words(row))
     .filter(words => words.size > 1 and words[1].starts_with("stone-"))
+}
+
+fn stack_name(stack: [Sketch]) -> Text { stack.map(sketch => "{sketch.number}").join("+") }
+
+fn expect_screens(sketches: [Sketch], wish: Wish, is_mirrored: Bool, columns: Int) {
+  stock = file_of(sketches, unit)
+  order_keys = keys_for(wish, is_mirrored)
+  names = block_names(sketches)
+  rows = Screen.after(order_keys, stock, columns).block_rows()
   listed = names.filter(name => not suitable_stacks(sketches, name, wish, is_mirrored).is_empty())
   expect rows.map(words => words[0]) == listed
 
   for position, name in listed {
     stacks = suitable_stacks(sketches, name, wish, is_mirrored)
-    numbers = stacks.map(stack => stack.map(sketch => "{sketch.number}").join("+"))
+    numbers = stacks.map(stack => stack_name(stack))
     expect rows[position][6..].join(" ") == numbers.join(", ")
 
     // The selection may have left the top while the order was typed.
@@ -195,4 +230,88 @@ test "so do those of consecutive slabs with the same veins" (
   sketches =
     List.filled_by(4, at => Sketch { ..drawn[at], block: :a, number: 4 - at, veins: :horizontal })
   expect_screens(sketches, wish, is_mirrored: true, columns)
+}
+
+data Demand { wish: Wish, is_mirrored: Bool, quantity: Several, saw: Saw }
+type Several = Int where 2 <= it <= 12
+
+// The slabs or pairs of a block's plan by the model, each with how many panels it gives.
+fn model_plan(sketches: [Sketch], name: Str, demand: Demand) -> List<(List<Sketch>, Int)> {
+  stacks = suitable_stacks(sketches, name, demand.wish, demand.is_mirrored)
+  by_number = List.filled_by(5, number => stacks.find_where(stack => stack[0].number == number))
+  can_give = by_number.map(found => {
+    if found is some(at) { most_panels(places(stacks[at], demand.wish), demand.saw) } else { 0 }
+  })
+
+  best_plan(can_give, demand.is_mirrored, demand.quantity).map(((number, count)) => {
+    (stacks[by_number[number] else panic("it gives nothing")], count)
+  })
+}
+
+fn expect_open_plan(open: Screen, sketches: [Sketch], name: Str, demand: Demand) {
+  plan = model_plan(sketches, name, demand)
+  ticks = open.ticks()
+  halves = if demand.is_mirrored { 2 } else { 1 }
+  expect ticks.size == plan.size * halves
+
+  var number = 1
+  for at, (stack, count) in plan {
+    labels = List.filled_by(count, offset => "{number + offset}:")
+    marked = List.filled_by(halves, half => {
+      open.read_page(ticks[at * halves + half], stack, half, places(stack, demand.wish), labels)
+    })
+
+    expect marked.first() == marked.last() and is_layout(marked[0], demand.saw)
+    number += count
+  }
+
+  // There are no other panels, each slab is shown once, and the others are spare if they suit.
+  words = List.filled_by(open.lines.size - 5, row => open.words(5 + row)).flat_map(line => line)
+  slabs = sketches.filter(sketch => sketch.block.name == name)
+  suitable = suitable_stacks(sketches, name, demand.wish, demand.is_mirrored)
+  expect words.count(word => word == "from") == (number - 1) * halves
+  expect slabs.all(slab => words.join(" ").count("Slab {slab.number},") == 1)
+  expect words.count(word => word == "spare")
+    == slabs.count(slab => suitable.any(stack => stack.has(slab))) - ticks.size
+}
+
+fn expect_plans(sketches: [Sketch], demand: Demand, columns: Int) {
+  stock = file_of(sketches, unit)
+  keys = "{keys_for(demand.wish, demand.is_mirrored)}\t{demand.quantity}\t{demand.saw * unit}"
+  listed = block_names(sketches)
+    .map(name => (name, model_plan(sketches, name, demand).sum(part => part.1)))
+    .filter(((_, given)) => given > 0)
+    .sorted_by(((_, given)) => -given)
+
+  list = Screen.after(keys, stock, columns)
+  rows = list.block_rows()
+  expect list.words(4)[2] == "{listed.count(((_, given)) => given == demand.quantity)}"
+  expect rows.map(words => words[0]) == listed.map(((name, _)) => name)
+
+  for position, (name, given) in listed {
+    mark = if given < demand.quantity { "only {given} of {demand.quantity}: " } else { "" }
+    numbers = model_plan(sketches, name, demand).map(part => stack_name(part.0))
+    expect rows[position][6..].join(" ") == mark + numbers.join(", ")
+
+    open = Screen.after(keys + home + down.repeat(position) + "\r", stock, columns)
+    expect_open_plan(open, sketches, name, demand)
+  }
+}
+
+test "the plans in the list, their numbers and their pictures all agree with the stone" (
+  sketches: Sketches,
+  demand: Demand,
+  columns: Columns,
+) {
+  expect_plans(without_repeats(sketches), demand, columns)
+}
+
+test "so do the plans of consecutive slabs with the same veins" (
+  drawn: [Sketch; 4],
+  demand: Demand,
+  columns: Columns,
+) {
+  sketches =
+    List.filled_by(4, at => Sketch { ..drawn[at], block: :a, number: 4 - at, veins: :horizontal })
+  expect_plans(sketches, demand, columns)
 }
