@@ -26,7 +26,7 @@ fn share_from(block: Block, first: Size, order: Order) -> Share? {
 // order.
 pub fn plan_for(block: Block, order: Order) -> List<Share> {
   shares = List.filled_by(block.slabs.size, first => share_from(block, first, order))
-  yields = shares.map(share => Int(share?.count else 0))
+  yields = shares.map(share => share?.count else 0)
   select(yields, if order.is_mirrored { 2 } else { 1 }, order.quantity).map(pick => {
     share = shares[pick.at] else panic("a pick yields something")
     Share { ..share, count: pick.count }

@@ -1,7 +1,8 @@
 import ./model { best_plan }
 
 fn picked(yields: [Int], stride: Stride, wanted: Quantity) -> List<(Int, Int)> {
-  select(yields, stride, wanted).map(pick => (Int(pick.at), Int(pick.count)))
+  select(yields.map(count => Size(count)), stride, wanted)
+    .map(pick => (Int(pick.at), Int(pick.count)))
 }
 
 test "the fewest slabs are used, and of those the earliest" {
