@@ -1,6 +1,6 @@
 // The state of the interface, and what the salesperson can do to it.
 import ./form { Field, Form }
-import ./plan { planned_blocks }
+import ./plan { is_plan_list, listed_plan, planned_blocks }
 import ./plan_survey { survey_plan }
 import ./search { Match, is_shortlist, lists, shortlist }
 import ./stock { Block }
@@ -48,7 +48,7 @@ fn matches_for(blocks: [Block], form: Form) -> List<Match> {
 
 fn open_block(blocks: [Block], matches: [Match], block: Size, form: Form) -> OpenBlock {
   if form.order() is some(order) and order.needs_plan() {
-    plan = matches.first_where(found => found.block == block)?.plan else []
+    plan = listed_plan(matches, block)
     return OpenBlock { block, findings: survey_plan(blocks[block], order, plan) }
   }
 

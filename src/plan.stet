@@ -1,21 +1,109 @@
 // Which slabs or pairs of a block are cut for an order of several panels, and which blocks are
 // listed for it.
-import ./layout { best_layout }
+import ./geometry { Rect }
+import ./layout { best_layout, can_cut_together, is_made_for }
 import ./order { Order }
-import ./search { Match, Share, stack_from }
-import ./selection { select }
+import ./search { Match, Share, Stack, stack_from }
+import ./selection { Pick, is_choice, is_no_later, select, sum_of }
 import ./stock { Block }
 
+// Whether it's one slab of the block, or two consecutive ones if the order is mirrored.
+pub spec fn is_stack_for(stack: Stack, block: Block, order: Order) -> Bool {
+  stack.last < block.slabs.size
+    and block.slabs[stack.last].number - block.slabs[stack.first].number == Int(order.is_mirrored)
+}
+
+// Panels that someone might mark on a slab or a pair, for claims to compare a plan with.
+pub data Batch { stack: Stack, panels: List<Rect> }
+
+pub spec fn can_cut_batch(stack: Stack, panels: [Rect], block: Block, order: Order) -> Bool {
+  is_stack_for(stack, block, order)
+    and can_cut_together(panels, block.slabs[stack.first..stack.last + 1], order)
+}
+
+// The rule for cutting several slabs or pairs of a block, which are given in sawing order.
+pub spec fn can_cut_batches(batches: [Batch], block: Block, order: Order) -> Bool {
+  every batch in batches { can_cut_batch(batch.stack, batch.panels, block, order) }
+    and every later in 0..batches.size {
+      every earlier in 0..later { batches[earlier].stack.last < batches[later].stack.first }
+    }
+}
+
+pub spec fn panels_in(batches: [Batch]) -> Int { batches.sum(batch => batch.panels.size) }
+pub spec fn given_by(plan: [Share]) -> Int { plan.sum(share => Int(share.count)) }
+
+pub spec fn is_share(share: Share, block: Block, order: Order) -> Bool {
+  is_stack_for(share.stack, block, order)
+    and is_made_for(share.layout, block.slabs[share.stack.first..share.stack.last + 1], order)
+    and share.count <= share.layout.size()
+}
+
+spec fn gives_all_it_can(share: Share, block: Block, order: Order) -> Bool {
+  every panels: List<Rect> {
+    if can_cut_batch(share.stack, panels, block, order) {
+      min(panels.size, order.quantity) <= share.count
+    }
+  }
+}
+
+// Whether each share can be cut, no slab is used twice, and no more is cut than was ordered.
+pub spec fn is_sound_plan(plan: [Share], block: Block, order: Order) -> Bool {
+  given_by(plan) <= order.quantity
+    and every share in plan { share.count > 0 and is_share(share, block, order) }
+    and every later in 0..plan.size {
+      every earlier in 0..later { plan[earlier].stack.last < plan[later].stack.first }
+    }
+}
+
+// Whether the plan gives more of the order, or as much from fewer slabs, or from no later ones.
+spec fn is_as_good_as(plan: [Share], rival: [Batch], order: Order) -> Bool {
+  min(panels_in(rival), order.quantity) <= given_by(plan)
+    and if panels_in(rival) >= given_by(plan) {
+      plan.size < rival.size
+        or (plan.size == rival.size and every place in 0..plan.size {
+          if every same in 0..place { plan[same].stack.first == rival[same].stack.first } {
+            plan[place].stack.first <= rival[place].stack.first
+          }
+        })
+    }
+}
+
+pub spec fn is_best_plan(plan: [Share], block: Block, order: Order) -> Bool {
+  opaque
+  every place in 0..plan.size - 1 { gives_all_it_can(plan[place], block, order) }
+    and every rival: List<Batch> {
+      if can_cut_batches(rival, block, order) { is_as_good_as(plan, rival, order) }
+    }
+}
+
 // How many panels a plan gives, or pairs if it's mirrored.
-pub fn total(plan: [Share]) -> Int { plan.sum(share => share.count) }
+pub fn total(plan: [Share]) -> Int {
+  claim result == given_by(plan)
+
+  plan.sum(share => share.count)
+}
 
 pub fn falls_short(found: Match, order: Order) -> Bool {
+  claim result == (order.quantity > 1 and given_by(found.plan) < order.quantity)
+
   order.needs_plan() and total(found.plan) < order.quantity
+}
+
+spec fn is_share_at(found: Share?, first: Size, block: Block, order: Order) -> Bool {
+  share = found else return every stack: Stack {
+    stack.first != first or not is_stack_for(stack, block, order)
+  }
+
+  share.stack.first == first
+    and share.stack.last == first + Int(order.is_mirrored)
+    and is_share(share, block, order)
+    and gives_all_it_can(share, block, order)
 }
 
 // Returns all that the slab or pair at this position can give to the order.
 fn share_from(block: Block, first: Size, order: Order) -> Share? {
   require first < block.slabs.size
+  claim is_share_at(result, first, block, order)
 
   stack = try stack_from(block, first, order.is_mirrored)
   layout = best_layout(stack.slabs(block), order)
@@ -25,23 +113,121 @@ fn share_from(block: Block, first: Size, order: Order) -> Share? {
 // Returns the plan that fills the order, or else gives the most that the block can, in sawing
 // order.
 pub fn plan_for(block: Block, order: Order) -> List<Share> {
+  claim is_sound_plan(result, block, order) and is_best_plan(result, block, order)
+
   shares = List.filled_by(block.slabs.size, first => share_from(block, first, order))
   yields = shares.map(share => share?.count else 0)
-  select(yields, if order.is_mirrored { 2 } else { 1 }, order.quantity).map(pick => {
+  stride = if order.is_mirrored { 2 } else { 1 }
+  picks = select(yields, stride, order.quantity)
+  plan = picks.map(pick => {
     share = shares[pick.at] else panic("a pick yields something")
     Share { ..share, count: pick.count }
   })
+
+  prove every at in 0..shares.size { is_share_at(shares[at], at, block, order) }
+  prove given_by(plan) == sum_of(picks)
+  prove every place in 0..plan.size { plan[place].stack.first == picks[place].at }
+  prove every rival: List<Batch> {
+    if can_cut_batches(rival, block, order) { is_as_good_as(plan, rival, order) }
+  } by {
+    spec others = rival.map(batch => Pick { at: batch.stack.first, count: batch.panels.size })
+    prove every batch in rival { batch.stack.last == batch.stack.first + stride - 1 }
+    prove every batch in rival {
+      shares[batch.stack.first] is some(share) and share.stack == batch.stack
+    }
+
+    prove is_choice(others, yields, stride, order.quantity)
+    prove sum_of(others) == panels_in(rival)
+    prove if sum_of(others) >= sum_of(picks) and picks.size == others.size {
+      is_no_later(picks, others)
+    }
+  }
+
+  plan
+}
+
+// Returns the plan that the list has for the block at this position. It's empty if there's none.
+pub fn listed_plan(matches: [Match], block: Size) -> [Share] {
+  found = matches.first_where(each_match => each_match.block == block) else return []
+  found.plan
+}
+
+spec fn is_plan_of(found: Match, blocks: [Block], order: Order) -> Bool {
+  opaque
+  found.block < blocks.size
+    and found.offers.is_empty()
+    and not found.plan.is_empty()
+    and is_sound_plan(found.plan, blocks[found.block], order)
+    and is_best_plan(found.plan, blocks[found.block], order)
+}
+
+spec fn comes_before(found: Match, other: Match) -> Bool {
+  given_by(found.plan) > given_by(other.plan)
+    or (given_by(found.plan) == given_by(other.plan) and found.block < other.block)
+}
+
+// Whether these are just the blocks that give anything, in order, each once and with its best plan.
+pub spec fn is_plan_list(matches: [Match], blocks: [Block], order: Order) -> Bool {
+  every found in matches { is_plan_of(found, blocks, order) }
+    and every at, block in blocks {
+      is_best_plan([], block, order) or any found in matches { found.block == at }
+    }
+    and every later in 0..matches.size {
+      every earlier in 0..later {
+        comes_before(matches[earlier], matches[later])
+          and matches[earlier].block != matches[later].block
+      }
+    }
 }
 
 // Returns each block that gives anything, with its plan. Those that give most come first, and ties
 // stay in the file's order.
 pub fn planned_blocks(blocks: [Block], order: Order) -> List<Match> {
-  var matches = List<Match>()
+  claim is_plan_list(result, blocks, order)
+
+  var listed = List<(Size, Match)>()
   for at, block in blocks {
+    invariant every item in listed {
+      item.1.block < at and item.0 == given_by(item.1.plan) and is_plan_of(item.1, blocks, order)
+    }
+
+    invariant every later in 0..listed.size {
+      every earlier in 0..later { listed[earlier].1.block < listed[later].1.block }
+    }
+
+    invariant every done in 0..at {
+      is_best_plan([], blocks[done], order) or any item in listed { item.1.block == done }
+    }
+
     plan = plan_for(block, order)
-    if not plan.is_empty() { matches.push(Match { block: at, offers: [], plan }) }
+    if not plan.is_empty() {
+      listed.push((total(plan), Match { block: at, offers: [], plan }))
+    }
   }
 
-  matches.sort_by_int(found => -total(found.plan))
-  matches
+  listed.sort_by_int(((given, _)) => -given)
+  listed.map(((_, found)) => found)
+}
+
+// The harm that must never happen: a sale is lost, because a block that could fill the order is
+// called short or isn't listed.
+pub proof fn no_block_is_wrongly_short(
+  matches: [Match],
+  blocks: [Block],
+  order: Order,
+  at: Size,
+  batches: List<Batch>,
+) {
+  require is_plan_list(matches, blocks, order), at < blocks.size
+  require can_cut_batches(batches, blocks[at], order), panels_in(batches) >= order.quantity
+  claim any found in matches { found.block == at and given_by(found.plan) == order.quantity }
+
+  prove not is_as_good_as([], batches, order)
+  prove not is_best_plan([], blocks[at], order)
+  prove every found in matches {
+    if found.block == at { given_by(found.plan) == order.quantity }
+  } by {
+    prove is_plan_of(found, blocks, order)
+    prove is_as_good_as(found.plan, batches, order)
+  }
 }
