@@ -1,10 +1,14 @@
 // The state of the interface, and what the salesperson can do to it.
 import ./form { Field, Form }
-import ./plan { is_plan_list, listed_plan, planned_blocks }
-import ./plan_survey { survey_plan }
+import ./order { Order }
+import ./plan { given_by, is_plan_list, listed_plan, planned_blocks }
+import ./plan_survey {
+  an_open_block_is_safe_to_cut, each_panel_is_shown, is_opened, is_safe_to_cut, panels_shown,
+  survey_plan,
+}
 import ./search { Match, is_shortlist, lists, shortlist }
 import ./stock { Block }
-import ./survey { Finding, is_survey, shows_as_suitable, survey }
+import ./survey { Finding, shows_as_suitable, survey }
 
 pub data OpenBlock { block: Size, findings: List<Finding> }
 
@@ -23,19 +27,40 @@ pub type App {
   // The list is never left over from an earlier order.
   claim @matches.value == matches_for(@blocks.value, @form)
 
-  // Nor are the pictures.
+  // It follows the rules, for the order that's in the form.
+  claim is_listing(@matches.value, @blocks.value, @form.order())
+
+  // The same goes for the pictures.
   claim if @opened is some(open) {
     open.block < @blocks.size
       and open.value == open_block(@blocks.value, @matches.value, open.block, @form)
   }
 
-  // Both follow the rules, for the order that's in the form.
-  claim if @form.order() is some(order) and not order.needs_plan() {
-    is_shortlist(@matches.value, @blocks.value, order)
+  claim if @opened is some(open) {
+    open.block < @blocks.size
+      and is_opened(
+        open.findings,
+        @blocks.value[open.block],
+        @form.order(),
+        listed_plan(@matches.value, open.block),
+      )
   }
-  claim if @opened is some(open) and not (@form.order() is some(order) and order.needs_plan()) {
-    open.block < @blocks.size and is_survey(open.findings, @blocks.value[open.block], @form.order())
+
+  // So whatever it tells a cutter to cut is good.
+  claim if @opened is some(open) {
+    open.block < @blocks.size and every finding in open.findings {
+      is_safe_to_cut(finding, @blocks.value[open.block], @form.order())
+    }
   }
+
+spec fn is_listing(matches: [Match], blocks: [Block], order: Order?) -> Bool {
+  wanted = order else return true
+  if wanted.needs_plan() {
+    is_plan_list(matches, blocks, wanted)
+  } else {
+    is_shortlist(matches, blocks, wanted)
+  }
+}
 
 // Until there's an order, every block is listed, with no offers.
 fn matches_for(blocks: [Block], form: Form) -> List<Match> {
@@ -47,6 +72,20 @@ fn matches_for(blocks: [Block], form: Form) -> List<Match> {
 }
 
 fn open_block(blocks: [Block], matches: [Match], block: Size, form: Form) -> OpenBlock {
+  proved require is_listing(matches, blocks, form.order())
+  claim result.block == block
+    and is_opened(result.findings, blocks[block], form.order(), listed_plan(matches, block))
+  claim every finding in result.findings {
+    is_safe_to_cut(finding, blocks[block], form.order())
+  } by {
+    an_open_block_is_safe_to_cut(
+      result.findings,
+      blocks[block],
+      form.order(),
+      listed_plan(matches, block),
+    )
+  }
+
   if form.order() is some(order) and order.needs_plan() {
     plan = listed_plan(matches, block)
     return OpenBlock { block, findings: survey_plan(blocks[block], order, plan) }
@@ -96,5 +135,23 @@ pub proof fn the_open_block_agrees_with_the_list(app: App, first: Int, last: Int
   claim if app.opened is some(open) and app.form.order() is some(order) and not order.needs_plan() {
     shows_as_suitable(open.findings, first, last)
       == lists(app.matches.value, open.block, first, last)
+  }
+}
+
+// The same for several panels: the open block has more or fewer than its row promised.
+pub proof fn the_open_plan_has_what_the_list_promised(app: App, found: Match) {
+  require app.matches.value.has(found)
+  claim if app.opened is some(open)
+      and open.block == found.block
+      and app.form.order() is some(order)
+      and order.needs_plan() {
+    panels_shown(open.findings) == given_by(found.plan)
+  }
+
+  open = app.opened else return
+  order = app.form.order() else return
+  if open.block == found.block and order.needs_plan() {
+    prove listed_plan(app.matches.value, open.block) == found.plan
+    each_panel_is_shown(open.findings, app.blocks.value[open.block], order, found.plan)
   }
 }

@@ -3,11 +3,12 @@ import bytes { encode_to, try_decode }
 import extra/term_ui as ui
 import extra/tui { Run, Style }
 import ./cutting { can_cut }
-import ./order { Order }
+import ./order { Lay, Order }
 import ./page { Page, pages_of, shows_face }
 import ./picture { Paint, Scale }
+import ./plan_survey { is_safe_to_cut }
 import ./stock { Block, Face, Slab }
-import ./survey { Finding, Outcome, is_survey }
+import ./survey { Finding, Outcome }
 import ./wording
 
 // Slabs are drawn two abreast, and a wide screen has two more for each of these widths.
@@ -30,13 +31,21 @@ spec fn is_found(
 }
 
 pub fn show(block: Block, findings: [Finding], order: Order?) {
-  proved require is_survey(findings, block, order)
+  proved require every finding in findings { is_safe_to_cut(finding, block, order) }
 
   // The harm that must never happen: the cutter is given numbers that don't suit the slab that's
   // named with them.
   claim before caption(page, _) {
     if page.outcome is :fits(cut, _) {
       order is some(wanted) and can_cut(page.slab, wanted, cut.lay, cut.panel)
+    }
+  }
+
+  claim before caption(page, _) {
+    if page.outcome is :planned(_, panels, _) {
+      order is some(wanted) and every panel in panels {
+        any lay: Lay { can_cut(page.slab, wanted, lay, panel) }
+      }
     }
   }
 

@@ -1,45 +1,202 @@
 // What becomes of each slab of one block when a plan is cut from it.
-import ./order { Order }
-import ./search { Share, Stack, stack_from }
+import ./geometry { Rect, covers }
+import ./order { Lay, Order }
+import ./plan { can_cut_batch, given_by, is_share, is_sound_plan, is_stack_for }
+import ./search { Share, Stack, fills, stack_from }
 import ./stock { Block }
-import ./survey { Finding, Outcome, all_usable_areas, why_not }
+import ./survey {
+  Finding, Outcome, all_usable_areas, explains, is_survey, is_usable_stone, why_not,
+}
+
+spec fn includes(stack: Stack, at: Int) -> Bool { stack.first == at or stack.last == at }
+
+// Whether the panel could be cut from this slab, or from it and a neighbour for a mirrored order.
+spec fn could_give(block: Block, order: Order, at: Int, panel: Rect) -> Bool {
+  any stack: Stack, lay: Lay {
+    includes(stack, at) and fills(block, order, stack.first, stack.last, lay, panel)
+  }
+}
+
+// Whether all that's said of a slab outside the plan is true.
+spec fn is_left_over(outcome: Outcome, block: Block, order: Order, at: Int) -> Bool {
+  opaque
+  is_spare = any panel: Rect { could_give(block, order, at, panel) }
+  match outcome {
+    :spare(usable) => is_spare and every x: Int, y: Int {
+      (any area in usable { covers(area, x, y) })
+        == any panel: Rect { could_give(block, order, at, panel) and covers(panel, x, y) }
+    }
+    :misfit(:no_neighbour) => every stack: Stack {
+      not (includes(stack, at) and is_stack_for(stack, block, order))
+    }
+    :misfit(reason) => not is_spare and any stack: Stack {
+      includes(stack, at)
+        and is_stack_for(stack, block, order)
+        and explains(reason, block.slabs[stack.first..stack.last + 1], order)
+    }
+    :no_order | :fits(_, _) | :planned(_, _, _) => false
+  }
+}
+
+// Whether each panel keeps the rules for a single panel or pair.
+pub spec fn are_sound(panels: [Rect], stack: Stack, block: Block, order: Order) -> Bool {
+  every panel in panels {
+    any lay: Lay { fills(block, order, stack.first, stack.last, lay, panel) }
+  }
+}
+
+// Whether it shows just this share's panels, numbered from here on, and they can all be cut.
+spec fn shows_share(
+  finding: Finding,
+  share: Share,
+  number: Int,
+  block: Block,
+  order: Order,
+) -> Bool {
+  opaque
+  :planned(first_number, panels, usable) = finding.outcome else return false
+  finding.stack == share.stack
+    and first_number == number
+    and panels.size == share.count
+    and can_cut_batch(share.stack, panels, block, order)
+    and are_sound(panels, share.stack, block, order)
+    and is_usable_stone(usable, block, order, share.stack)
+}
+
+spec fn is_used(plan: [Share], at: Int) -> Bool {
+  any share in plan { includes(share.stack, at) }
+}
+
+spec fn shows_shares(findings: [Finding], plan: [Share], block: Block, order: Order) -> Bool {
+  findings.size == plan.size and every place in 0..plan.size {
+    shows_share(findings[place], plan[place], 1 + given_by(plan[..place]), block, order)
+  }
+}
+
+// Whether they're just the slabs before `end` that the plan doesn't use, once each and in order.
+spec fn shows_others(
+  findings: [Finding],
+  plan: [Share],
+  block: Block,
+  order: Order,
+  end: Int,
+) -> Bool {
+  every finding in findings {
+    at = finding.stack.first
+    at == finding.stack.last
+      and at < end
+      and not is_used(plan, at)
+      and is_left_over(finding.outcome, block, order, at)
+  }
+    and every at in 0..end {
+      is_used(plan, at) or any finding in findings { finding.stack.first == at }
+    }
+    and every later in 0..findings.size {
+      every earlier in 0..later { findings[earlier].stack.first < findings[later].stack.first }
+    }
+}
+
+// Whether the plan comes first, every other slab follows, and all that's said of them is true.
+pub spec fn is_plan_survey(findings: [Finding], block: Block, order: Order, plan: [Share]) -> Bool {
+  opaque
+  plan.size <= findings.size
+    and shows_shares(findings[..plan.size], plan, block, order)
+    and shows_others(findings[plan.size..], plan, block, order, block.slabs.size)
+}
+
+// The rule for an open block, whatever the order.
+pub spec fn is_opened(findings: [Finding], block: Block, order: Order?, plan: [Share]) -> Bool {
+  if order is some(wanted) and wanted.needs_plan() {
+    is_plan_survey(findings, block, wanted, plan)
+  } else {
+    is_survey(findings, block, order)
+  }
+}
 
 // Returns the plan's slabs or pairs, and then each other slab by itself.
 pub fn survey_plan(block: Block, order: Order, plan: [Share]) -> List<Finding> {
-  var findings = List<Finding>(), number = 1
-  for share in plan {
-    findings.push(planned(block, order, share, number))
+  proved require is_sound_plan(plan, block, order)
+  claim is_plan_survey(result, block, order, plan)
+
+  var shares = List<Finding>(), number = 1
+  for place, share in plan {
+    invariant number == 1 + given_by(plan[..place])
+      and shows_shares(shares, plan[..place], block, order)
+
+    shares.push(planned(block, order, share, number))
     number += share.count
   }
 
+  var others = List<Finding>()
   for at in 0..block.slabs.size {
+    invariant shows_others(others, plan, block, order, at)
+
     if plan.any(share => share.stack.first == at or share.stack.last == at) { continue }
     alone = Stack { first: at, last: at }
-    findings.push(Finding { stack: alone, outcome: left_over(block, order, at) })
+    others.push(Finding { stack: alone, outcome: left_over(block, order, at) })
   }
 
-  findings
+  shares + others
 }
 
 fn planned(block: Block, order: Order, share: Share, first_number: Int) -> Finding {
+  proved require is_share(share, block, order)
+  claim shows_share(result, share, first_number, block, order)
+
   panels = share.layout.panels(order, share.count)
-  usable = all_usable_areas(share.stack.slabs(block), order)
+  usable = usable_stone(block, order, share.stack)
   Finding { stack: share.stack, outcome: :planned(first_number, panels, usable) }
 }
 
 fn left_over(block: Block, order: Order, at: Size) -> Outcome {
   require at < block.slabs.size
+  claim is_left_over(result, block, order, at)
 
-  stacks = stacks_with(block, at, order.is_mirrored)
+  stacks = stacks_with(block, order, at)
   first = stacks.first() else return :misfit(:no_neighbour)
-  usable = stacks.flat_map(stack => all_usable_areas(stack.slabs(block), order))
+  var usable = List<Rect>()
+  for done, stack in stacks {
+    invariant every x: Int, y: Int {
+      (any area in usable { covers(area, x, y) }) == any each_stack in stacks[..done] {
+        any lay: Lay, panel: Rect {
+          fills(block, order, each_stack.first, each_stack.last, lay, panel) and covers(panel, x, y)
+        }
+      }
+    }
+
+    usable.append(usable_stone(block, order, stack))
+  }
+
+  prove every x: Int, y: Int {
+    (any area in usable { covers(area, x, y) })
+      == any panel: Rect { could_give(block, order, at, panel) and covers(panel, x, y) }
+  }
+
+  prove every panel: Rect {
+    if could_give(block, order, at, panel) { not usable.is_empty() }
+  } by {
+    prove covers(panel, panel.left, panel.bottom)
+  }
+
+  prove if usable.first() is some(area) { covers(area, area.left, area.bottom) }
   if usable.is_empty() { :misfit(why_not(first.slabs(block), order)) } else { :spare(usable) }
 }
 
-// Returns this slab, or each pair that it's in.
-fn stacks_with(block: Block, at: Size, is_mirrored: Bool) -> List<Stack> {
-  require at < block.slabs.size
+fn usable_stone(block: Block, order: Order, stack: Stack) -> List<Rect> {
+  proved require is_stack_for(stack, block, order)
+  claim is_usable_stone(result, block, order, stack)
 
+  all_usable_areas(stack.slabs(block), order)
+}
+
+// Returns this slab, or each pair that it's in.
+fn stacks_with(block: Block, order: Order, at: Size) -> List<Stack> {
+  require at < block.slabs.size
+  claim every stack: Stack {
+    result.has(stack) == (includes(stack, at) and is_stack_for(stack, block, order))
+  }
+
+  is_mirrored = order.is_mirrored
   var stacks = List<Stack>()
   if is_mirrored and at > 0 and stack_from(block, at - 1, is_mirrored) is some(stack) {
     stacks.push(stack)
@@ -47,4 +204,45 @@ fn stacks_with(block: Block, at: Size, is_mirrored: Bool) -> List<Stack> {
 
   if stack_from(block, at, is_mirrored) is some(stack) { stacks.push(stack) }
   stacks
+}
+
+spec fn panels_of(finding: Finding) -> Int {
+  if finding.outcome is :planned(_, panels, _) { panels.size } else { 0 }
+}
+
+pub spec fn panels_shown(findings: [Finding]) -> Int { findings.sum(finding => panels_of(finding)) }
+
+pub proof fn each_panel_is_shown(findings: [Finding], block: Block, order: Order, plan: [Share]) {
+  require is_plan_survey(findings, block, order, plan)
+  claim panels_shown(findings) == given_by(plan)
+
+  prove every place in 0..plan.size { panels_of(findings[place]) == plan[place].count }
+  prove every finding in findings[plan.size..] { panels_of(finding) == 0 }
+  prove panels_shown(findings[..plan.size]) == given_by(plan)
+  prove panels_shown(findings[plan.size..]) == 0
+}
+
+// Whether whatever it tells a cutter to cut keeps the rules.
+pub spec fn is_safe_to_cut(finding: Finding, block: Block, order: Order?) -> Bool {
+  Stack { first, last } = finding.stack
+  match finding.outcome {
+    :fits(cut, _) => order is some(wanted) and fills(block, wanted, first, last, cut.lay, cut.panel)
+    :planned(_, panels, _) =>
+      order is some(wanted) and are_sound(panels, finding.stack, block, wanted)
+    :no_order | :spare(_) | :misfit(_) => true
+  }
+}
+
+pub proof fn an_open_block_is_safe_to_cut(
+  findings: [Finding],
+  block: Block,
+  order: Order?,
+  plan: [Share],
+) {
+  require is_opened(findings, block, order, plan)
+  claim every finding in findings { is_safe_to_cut(finding, block, order) }
+
+  prove every place in 0..findings.size { is_safe_to_cut(findings[place], block, order) } by {
+    cases place < plan.size
+  }
 }

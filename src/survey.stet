@@ -46,7 +46,7 @@ spec fn suits_but_for_flaws(stack: [Slab], order: Order) -> Bool {
   }
 }
 
-spec fn explains(reason: Misfit, stack: [Slab], order: Order) -> Bool {
+pub spec fn explains(reason: Misfit, stack: [Slab], order: Order) -> Bool {
   is_big_enough = any lay: Lay { has_room(stack, order, lay) }
   match reason {
     :no_neighbour => false
