@@ -51,14 +51,31 @@ pub fn Page.verdicts(self) -> List<Text> {
     result is [line] and directs_to(line, @slab, @face, cut.panel)
   }
 
+  claim if @outcome is :planned(first_number, panels, _) {
+    result.size == panels.size and every at, panel in panels {
+      is_numbered(result[at], first_number + at, @slab, @face, panel)
+    }
+  }
+
   match @outcome {
     :no_order => [wording.slab_summary(@slab)]
     :fits(cut, _) => [position(cut.panel, @face)]
     :planned(first_number, panels, _) =>
-      List.filled_by(panels.size, at => { "{first_number + at}: {position(panels[at], @face)}" })
+      List.filled_by(panels.size, at => numbered(first_number + at, panels[at], @face))
     :spare(_) => ["spare"]
     :misfit(reason) => [reason.message]
   }
+}
+
+fn numbered(number: Int, panel: Rect, face: Face) -> Text {
+  claim every slab: Slab { is_numbered(result, number, slab, face, panel) }
+
+  "{number}: " + position(panel, face)
+}
+
+spec fn is_numbered(line: [u8], number: Int, slab: Slab, face: Face, panel: Rect) -> Bool {
+  label = "{number}: "
+  line.starts_with(label) and directs_to(line[label.size..], slab, face, panel)
 }
 
 // Where to mark the panel on this face, from the untrimmed edges. The edge that's on the left from
