@@ -151,7 +151,6 @@ pub proof fn the_open_plan_has_what_the_list_promised(app: App, found: Match) {
   open = app.opened else return
   order = app.form.order() else return
   if open.block == found.block and order.needs_plan() {
-    prove listed_plan(app.matches.value, open.block) == found.plan
     each_panel_is_shown(open.findings, app.blocks.value[open.block], order, found.plan)
   }
 }

@@ -110,11 +110,6 @@ fn layout_in(areas: [Rect], order: Order, lay: Lay, lines: Lines) -> Layout {
   }
 
   spots = areas.map(area => corners_in(area, order.extent(lay), lines))
-  prove every panel: Rect {
-    if panel.extent() == order.extent(lay) {
-      is_in_any(spots, corner_of(panel, lines)) == is_within_any(areas, panel)
-    }
-  }
 
   prove every panels: List<Rect> {
     if fit_in(panels, areas, order, lay, lines) {

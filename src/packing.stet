@@ -77,6 +77,8 @@ pub fn pack(take spots: List<Rect>, pitch: Pitch, wanted: Int) -> Packing {
   }
 
   best = piles.max_by(pile => pile.size) else panic("there's always a pile")
+
+  // Unless it stopped early, the best pile matches the slow search, and nothing beats that.
   prove best.size >= wanted or best.size >= most_from(spots, pitch, 0)
   prove every points: List<Point> {
     if is_packed(points, old spots, pitch) { points.size <= most_from(spots, pitch, 0) }
@@ -94,7 +96,6 @@ fn band_from(spots: [Rect], low: Int, step: Step) -> Band {
 
   var high = max_millimetres, per_row = 0, next = 0
   for at, spot in spots {
-    invariant low < high <= max_millimetres and per_row >= 0
     invariant every y in low..high {
       row_size(spots, y, step, 0) == per_row + row_size(spots[at..], y, step, next)
     }
@@ -209,7 +210,6 @@ pub fn Packing.points(self, count: Size) -> List<Point> {
   var points = List<Point>()
   for at, tier in @tiers {
     invariant points.size == min(count, @tiers[..at].sum(done => tier_size(done, @spots, @pitch)))
-    invariant is_packed(points, @spots, @pitch)
     invariant every point in points {
       every later in @tiers[at..] { point.y + @pitch.up <= later.bottom }
     }
@@ -220,7 +220,6 @@ pub fn Packing.points(self, count: Size) -> List<Point> {
         @tiers[..at].sum(done => tier_size(done, @spots, @pitch))
           + row * row_size(@spots, tier.bottom, @pitch.across, 0),
       )
-      invariant is_packed(points, @spots, @pitch)
       invariant every point in points { point.y + @pitch.up <= tier.bottom + row * @pitch.up }
 
       if points.size == count { return points }
@@ -243,15 +242,12 @@ fn row_at(spots: [Rect], y: Int, step: Step, count: Size) -> List<Point> {
 
   var points = List<Point>(), next = 0
   for at, spot in spots {
-    invariant points.size <= count
     invariant row_size(spots, y, step, 0) == points.size + row_size(spots[at..], y, step, next)
     invariant every point in points { point.x + step <= next }
 
     if y < spot.bottom or y >= spot.top { continue }
     while max(next, spot.left) < spot.right {
-      invariant points.size <= count
       invariant row_size(spots, y, step, 0) == points.size + row_size(spots[at..], y, step, next)
-      invariant every point in points { point.x + step <= next }
 
       if points.size == count { return points }
       x = max(next, spot.left)

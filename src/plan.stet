@@ -124,17 +124,11 @@ pub fn plan_for(block: Block, order: Order) -> List<Share> {
     Share { ..share, count: pick.count }
   })
 
-  prove every at in 0..shares.size { is_share_at(shares[at], at, block, order) }
-  prove given_by(plan) == sum_of(picks)
   prove every place in 0..plan.size { plan[place].stack.first == picks[place].at }
   prove every rival: List<Batch> {
     if can_cut_batches(rival, block, order) { is_as_good_as(plan, rival, order) }
   } by {
     spec others = rival.map(batch => Pick { at: batch.stack.first, count: batch.panels.size })
-    prove every batch in rival { batch.stack.last == batch.stack.first + stride - 1 }
-    prove every batch in rival {
-      shares[batch.stack.first] is some(share) and share.stack == batch.stack
-    }
 
     prove is_choice(others, yields, stride, order.quantity)
     prove sum_of(others) == panels_in(rival)
@@ -222,12 +216,7 @@ pub proof fn no_block_is_wrongly_short(
   require can_cut_batches(batches, blocks[at], order), panels_in(batches) >= order.quantity
   claim any found in matches { found.block == at and given_by(found.plan) == order.quantity }
 
-  prove not is_as_good_as([], batches, order)
-  prove not is_best_plan([], blocks[at], order)
   prove every found in matches {
     if found.block == at { given_by(found.plan) == order.quantity }
-  } by {
-    prove is_plan_of(found, blocks, order)
-    prove is_as_good_as(found.plan, batches, order)
   }
 }

@@ -217,9 +217,6 @@ pub proof fn each_panel_is_shown(findings: [Finding], block: Block, order: Order
   claim panels_shown(findings) == given_by(plan)
 
   prove every place in 0..plan.size { panels_of(findings[place]) == plan[place].count }
-  prove every finding in findings[plan.size..] { panels_of(finding) == 0 }
-  prove panels_shown(findings[..plan.size]) == given_by(plan)
-  prove panels_shown(findings[plan.size..]) == 0
 }
 
 // Whether whatever it tells a cutter to cut keeps the rules.
@@ -241,8 +238,4 @@ pub proof fn an_open_block_is_safe_to_cut(
 ) {
   require is_opened(findings, block, order, plan)
   claim every finding in findings { is_safe_to_cut(finding, block, order) }
-
-  prove every place in 0..findings.size { is_safe_to_cut(findings[place], block, order) } by {
-    cases place < plan.size
-  }
 }

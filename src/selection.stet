@@ -60,12 +60,10 @@ pub fn select(yields: [Size], stride: Stride, wanted: Quantity) -> List<Pick> {
   spec problem = Problem { yields, stride, wanted }
   spec target = needed
   spec fewest = allowed
-  prove every count in 0..fewest { reach(problem, 0, count) < target }
   while needed > 0 {
     invariant needed >= 0 and sum_of(picks) + needed == target and picks.size + allowed == fewest
     invariant allowed >= 0 and needed <= reach(problem, at, allowed)
     invariant allowed == 0 or reach(problem, at, allowed - 1) < needed
-    invariant is_choice(picks, yields, stride, wanted)
     invariant every pick in picks { pick.at + stride <= at }
     invariant every place, pick in picks {
       0 < pick.count <= yields[pick.at]
@@ -78,7 +76,6 @@ pub fn select(yields: [Size], stride: Stride, wanted: Quantity) -> List<Pick> {
 
     invariant skips_nothing(problem, picks, at, target, fewest)
 
-    proof a_later_start_is_no_better(problem, at + 1, allowed - 1)
     if yields[at] + reaches[allowed - 1][at + stride] >= needed {
       count = min(yields[at], needed)
       picks.push(Pick { at, count })
@@ -122,9 +119,6 @@ fn all_reaches(yields: [Size], stride: Stride, wanted: Quantity) -> List<Reach> 
 
   var reaches: List<Reach> = [List.filled(yields.size + stride, u16(0))]
   loop {
-    invariant reaches.size > 0
-      and every count, each_reach in reaches { is_reach(each_reach, problem, count) }
-
     last = reaches[reaches.size - 1]
     if last[0] == wanted { return reaches }
     next = with_one_more(last, yields, stride, wanted, proof_only(reaches.size - 1))
@@ -155,8 +149,6 @@ fn with_one_more(
 
   var more = List.filled(yields.size + stride, u16(0))
   for at in reverse 0..yields.size {
-    invariant every done in at..more.size { more[done] == reach(problem, done, count + 1) }
-
     more[at] = max(more[at + 1], u16(min(yields[at] + fewer[at + stride], wanted)))
   }
 

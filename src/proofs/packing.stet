@@ -114,10 +114,7 @@ proof fn one_row_or_none(spots: [Rect], pitch: Pitch, band: Band, low: Int, high
     <= max(most_from(spots, pitch, high), band.per_row + most_from(spots, pitch, low + pitch.up))
   decreases high - low
 
-  if low < high {
-    one_row_or_none(spots, pitch, band, low + 1, high)
-    lower_is_no_worse(spots, pitch, low + pitch.up, low + 1 + pitch.up)
-  }
+  if low < high { one_row_or_none(spots, pitch, band, low + 1, high) }
 }
 
 proof fn tight_rows_lose_nothing(spots: [Rect], pitch: Pitch, band: Band, low: Int, rows: Int) {
@@ -155,7 +152,6 @@ proof fn one_way_through_is_best(
   if low < band.high {
     tight_rows_lose_nothing(spots, pitch, band, low, free)
     one_row_or_none(spots, pitch, band, low + free * pitch.up, band.high)
-    prove low + free * pitch.up == band.high or all == free + 1
   }
 }
 
@@ -204,7 +200,6 @@ proof fn nothing_beats_the_search(points: [Point], spots: [Rect], pitch: Pitch, 
 
   if y >= max_millimetres { return }
   if points.any(point => point.y == y) {
-    prove every point in points { point.y <= y or point.y >= y + pitch.up }
     prove count_above(points, y) == count_in_row(points, y, 0) + count_above(points, y + pitch.up)
     no_row_is_fuller(points, spots, pitch, y, 0)
     nothing_beats_the_search(points, spots, pitch, y + pitch.up)

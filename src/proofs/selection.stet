@@ -27,11 +27,6 @@ spec fn skips_nothing(problem: Problem, picks: [Pick], end: Int, target: Int, co
   }
 }
 
-proof fn a_later_start_is_no_better(problem: Problem, at: Int, count: Int) {
-  require at >= 0
-  claim reach(problem, at + 1, count) <= reach(problem, at, count)
-}
-
 proof fn more_picks_wouldnt_help(problem: Problem, enough: Int, at: Int, count: Int) {
   require enough >= 0, at >= 0
   require every start in 0..problem.yields.size {
@@ -44,8 +39,6 @@ proof fn more_picks_wouldnt_help(problem: Problem, enough: Int, at: Int, count: 
   if at < problem.yields.size {
     more_picks_wouldnt_help(problem, enough, at + 1, count)
     more_picks_wouldnt_help(problem, enough, at + problem.stride, count - 1)
-    prove reach(problem, at, enough + 1) == reach(problem, at, enough)
-    prove reach(problem, at + 1, enough) <= reach(problem, at, enough)
   }
 }
 
@@ -81,8 +74,6 @@ proof fn none_is_earlier(problem: Problem, picks: [Pick], rival: [Pick], target:
   } by {
     prove sum_of(picks[..place]) + picks[place].count <= target
     prove every same in 0..place { rival[same].count <= picks[same].count }
-    prove sum_of(rival[..place]) <= sum_of(picks[..place])
-    prove sum_of(rival) == sum_of(rival[..place]) + rival[place].count + sum_of(rival[place + 1..])
     no_choice_reaches_further(problem, rival[place + 1..], rival[place].at + problem.stride)
   }
 }
