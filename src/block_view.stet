@@ -76,10 +76,9 @@ fn gallery(block: Block, findings: [Finding], shows_pairs: Bool, columns: Size, 
     shelves = Shelves.starting_one_at(jumped_to else 0, abreast)
     count = shelves.holding(findings.size - 1) + 1
     ui.scroll_list("slabs", count, position => {
+      end = min(shelves.start(position + 1), findings.size)
       var pages = List<Page>()
-      for finding in findings[
-        shelves.start(position)..min(shelves.start(position + 1), findings.size)
-      ] {
+      for finding in findings[shelves.start(position)..end] {
         pages.append(pages_of(block, finding))
       }
 
@@ -127,7 +126,7 @@ fn shelf(pages: [Page], page_width: Size, scale: Scale, least_rows: Size) {
 
   rows =
     pages.map(page => picture.size_of(page.slab, scale).1).max() else panic("a shelf isn't empty")
-  ui.canvas(height: :fixed(max(rows + 1, least_rows - 2)), (edit frame) => {
+  ui.canvas(height: :fixed(1 + max(rows, least_rows - caption_rows)), (edit frame) => {
     for position, page in pages {
       drawn = picture.draw(page.slab, page.outcome, scale, page.face)
       indent = if page.is_left_page { max(page_width - drawn.columns, 0) } else { 0 }
