@@ -39,14 +39,22 @@ pub fn show(edit app: App) {
 fn order_panel(form: Form, current: Field) {
   title = "Order (an empty Quantity is {usual_quantity}, and an empty Saw is {usual_saw} mm)"
   ui.panel(title, padding: (1, 0), () => {
-    ui.row(gap: 2, () => {
-      for field in Field.all {
-        cursor = if field == current { "_" } else { " " }
-        setting(field.title, "{form.typed(field)}{cursor}".pad_end(field.columns))
-      }
+    typed = Field.all.map(field => {
+      cursor = if field == current { "_" } else { " " }
+      Setting { name: field.title, value: "{form.typed(field)}{cursor}".pad_end(field.columns) }
+    })
 
-      setting("Veins", form.direction.name.pad_end(10))
-      setting("Cut", if form.is_mirrored { "mirrored pair" } else { "single panel" })
+    cut = if form.is_mirrored { "mirrored pair" } else { "single panel" }
+    switched: List<Setting> = [
+      Setting { name: "Veins", value: form.direction.name.pad_end(10) },
+      Setting { name: "Cut", value: cut },
+    ]
+
+    // They take two rows if one would cut them short.
+    ui.with_size(height: :fit, (columns, _) => {
+      if columns_for(typed + switched) <= columns { return settings_row(typed + switched) }
+      settings_row(typed)
+      settings_row(switched)
     })
 
     match form.read() {
@@ -57,8 +65,22 @@ fn order_panel(form: Form, current: Field) {
   })
 }
 
-fn setting(name: Str, value: Str) {
-  ui.styled_text([Run { text: "{name} ", style: muted }, Run { text: value, style: chosen }], false)
+data Setting { name: Text, value: Text }
+
+const settings_gap = 2
+
+fn columns_for(settings: [Setting]) -> Int {
+  settings.sum(setting => setting.name.size + 1 + setting.value.char_count())
+    + settings_gap * (settings.size - 1)
+}
+
+fn settings_row(settings: [Setting]) {
+  ui.row(gap: settings_gap, () => {
+    for setting in settings {
+      name = Run { text: "{setting.name} ", style: muted }
+      ui.styled_text([name, Run { text: setting.value, style: chosen }], false)
+    }
+  })
 }
 
 // The fields aren't text inputs, which would take the letters that are commands here.

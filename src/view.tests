@@ -98,6 +98,15 @@ test "the screen says what the empty fields mean, and the longest usual order fi
   expect screen_after("2400x1200\t999\t50m").lines()[1].contains("Cut mirrored pair")
 }
 
+test "on a narrow screen, the order takes another row and nothing in it is cut short" {
+  screen = frame_after("2400x1200\t999\t50m", size: (each(44, 60, 79), 24)).text()
+  for setting in [
+    "Size 2400x1200", "Quantity 999", "Saw 50_", "Veins lengthwise", "Cut mirrored pair",
+  ] {
+    expect screen.contains(setting)
+  }
+}
+
 test "a bad quantity or saw is named, and no block is called suitable" {
   (keys, name) = each(("\t0", "Quantity"), ("\t2x", "Quantity"), ("\t\t51", "Saw"))
   expect screen_after("2000x600{keys}").contains("{name}: Type a whole number")
@@ -118,7 +127,8 @@ fn stock_of(count: Int, names: Str = "A,Carrara") -> Text {
 
 // The words of the table's first row, from its last column on.
 fn offered(keys: Str, columns: Int, stock: Str) -> Text {
-  row = frame_after(keys, (columns, 10), stock).text().lines()[6].replace("│", "")
+  screen = frame_after(keys, (columns, 12), stock).text().replace("│", "")
+  row = screen.lines().first_where(line => line.starts_with(" A ")) else panic("it isn't listed")
   row.words().list()[6..].join(" ")
 }
 
