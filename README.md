@@ -30,13 +30,36 @@ first, and draws each pair like an open book:
 The usable stone is everywhere that the panel could go. The picture is only as fine as the
 terminal's cells, so cut by the numbers above it, which are millimetres from the untrimmed edges.
 
+## Several panels from one block
+Type `1200x600`, Tab and `12`. Each block now has a plan, which reaches the quantity with the fewest
+slabs. Those that fall short come last:
+
+    Block  Stone         Slabs Largest     Planned slabs
+    CA-114 Calacatta Oro 6     3000 × 1800 1, 2, 3, 4
+    CA-131 Calacatta Oro 4     2700 × 1650 1, 2, 3, 4
+    ST-207 Statuario     6     3200 × 1900 4, 7
+    PA-402 Paonazzo      4     3050 × 2000 1, 2, 4
+    ST-212 Statuario     3     2900 × 1750 only 7 of 12: 1, 3, 5
+    NM-340 Nero Marquina 4     2600 × 1500 only 7 of 12: 11, 12, 13, 14
+
+A slab's panels lie the same way round, in rows or in columns, at least the saw's width apart. An
+open block numbers and measures each one, and then shows the other slabs as spare or says why
+they're not. Panels that touch in a picture are drawn with different lines, and each has its number
+if there's room.
+
+Quantity is 1 to 999 panels, or pairs if it's mirrored, and Saw is 0 to 50 mm. Empty, they mean 1
+and 5.
+
+## Keys
 | Key | What it does |
 |-|-|
-| digits, `x`, Backspace | types the panel's length and width, in millimetres |
-| `c` | clears the size |
+| Tab | goes round Size, Quantity and Saw |
+| digits, `x`, Backspace | types in that field. The size is a length and a width, in millimetres |
+| `c` | clears that field |
 | `v` | asks for veins lengthwise, crosswise or either way |
-| `m` | switches between a single panel and a mirrored pair |
+| `m` | switches between single panels and mirrored pairs |
 | ↑ ↓, Page Up, Page Down, Home, End | chooses a block, or scrolls an open one |
+| → ← | jumps to an open block's next or previous slab or pair |
 | Enter, Escape | opens the block, and goes back |
 | `q` | quits |
 
@@ -58,7 +81,9 @@ It's CSV in UTF-8, with a row for each slab, in any order. Lengths are whole mil
 | `stone` (optional) | the marble's name |
 | `face` (optional) | `back` if the flaws were measured from behind the slab, and otherwise `front` |
 
-If the file has a mistake, the program names its line and doesn't start.
+If the file has a mistake, the program names its line and doesn't start. But the final line break is
+optional, so a file that was cut short in its last row may still load, and a panel may then be
+proposed across a flaw that was lost.
 
 ## What's proved
 For any stock file that's accepted:
@@ -68,7 +93,7 @@ For any stock file that's accepted:
   was measured on.
 - No column is missing, repeated or unknown, and no row has a cell too few or too many.
 
-For any slabs that have been loaded, and any order:
+For any slabs that have been loaded, and any order for one panel or pair:
 - A proposed panel has the ordered size, overlaps no flaw and no trimmed edge, and is never turned
   against the requested veins. It lies flat if it can, as far left as it can go, and then as low.
 - A mirrored pair comes from two consecutively numbered slabs of one block, and is one rectangle
@@ -79,13 +104,29 @@ For any slabs that have been loaded, and any order:
   first, every other slab follows, and the reason why one doesn't suit is true.
 - The usable stone that's handed to a picture is, to the millimetre, just what the panel could be cut
   from, either way that it may lie.
-- A cutter who stands at the face that's named above a picture, and measures its numbers from the
-  named edge, marks just the proposed panel. That panel is good in the slab that's named. A pair is
+
+For any order of several:
+- Every panel of a plan has the ordered size and veins, and overlaps no flaw and no trimmed edge. A
+  pair's panels are the same rectangles in two consecutively numbered slabs.
+- A slab's panels lie the same way round, in rows or in columns, and no two are closer than the saw's
+  width. No slab is in a plan twice.
+- No way of cutting such rows or columns gives more of the order than the block's plan, so no block
+  that could fill it is short or left out. Nor does one give as much from fewer slabs, or from as many
+  but earlier ones. Each slab or pair but the last gives all it can, and no more is cut than was ordered.
+- The list has just the blocks that give anything, once each, most first and then in the stock's order.
+- An open block starts with the plan that the list has for it, with just that many panels, numbered
+  from 1. Every other slab follows once. It's spare if it could give a panel or a pair, and otherwise
+  its reason is true of it, or of a pair that it's in.
+- The usable stone of a planned or spare slab is just what one panel or pair could be cut from.
+
+For both:
+- A cutter who stands at the face that's named above a picture, and measures a panel's numbers from
+  the named edge, marks just that panel. That panel is good in the slab that's named. A pair is
   captioned and drawn from the earlier slab's back and the later one's front.
 - The list and the open block are never left over from an earlier order.
 
 The proofs start from the file's text and the order that was read from the keys. They stop where
-text is handed to a widget, and a slab to the code that draws it. They rely on the claims of Stet's
+text is folded to fit or handed to a widget, and a slab to the code that draws it. They rely on the claims of Stet's
 CSV reader, and are about calls that return, so they don't rule out a panic. Nor do they show that
 the file itself is complete: one that was cut short may load with fewer slabs or flaws.
 
@@ -95,13 +136,19 @@ the file itself is complete: one that was cut short may load with fewer slabs or
   and words of each complaint.
 - That a stray quote can't join two rows into one, and that a hidden character in a name can't split
   a block.
-- Reading the typed size, the keys, the selection and scrolling.
+- Reading the typed fields, the keys, the selection, scrolling and jumping.
+- The heading's count, "only 7 of 12" and "and 9 more", and that measurements don't break in a range.
+- That a plan's panels are all drawn, with their numbers, and unlike their neighbours.
 - Turning millimetres into cells, and the layout: that each slab reaches the screen, with its
   picture under its own caption. The same goes for the list's rows and all other wording.
 
-The pictures, the list and the suitable slabs' captions are compared with a slow model of the stone,
+The pictures, the list, the plans and the suitable slabs' captions are compared with a slow model of the stone,
 from generated stock files to whole screens. That a block's slabs are in sawing order is checked as
 it's loaded.
 
 With 100,000 slabs of five flaws each, loading takes about 0.2 s and a key under half a second. With
-500 slabs of 1,000 small flaws each, the slowest key takes about 1 s.
+500 slabs of 1,000 small flaws each, the slowest key takes about 1 s. Those are for quantity 1.
+
+At quantity 999, with 200 blocks of 50 slabs and five flaws each, 1200x6 takes 0.1 to 0.3 s, and the
+slowest size that was found about 0.5 s. Planning grows faster than the number of flaws, so on those
+500 pitted slabs a small size can take over 20 s.
