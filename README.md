@@ -112,7 +112,8 @@ For any order of several:
   width. No slab is in a plan twice.
 - No way of cutting such rows or columns gives more of the order than the block's plan, so no block
   that could fill it is short or left out. Nor does one give as much from fewer slabs, or from as many
-  but earlier ones. Each slab or pair but the last gives all it can, and no more is cut than was ordered.
+  but earlier ones. Each slab or pair but the last gives all it can, and no more is cut than was
+  ordered.
 - The list has just the blocks that give anything, once each, most first and then in the stock's order.
 - An open block starts with the plan that the list has for it, with just that many panels, numbered
   from 1. Every other slab follows once. It's spare if it could give a panel or a pair, and otherwise
@@ -126,9 +127,10 @@ For both:
 - The list and the open block are never left over from an earlier order.
 
 The proofs start from the file's text and the order that was read from the keys. They stop where
-text is folded to fit or handed to a widget, and a slab to the code that draws it. They rely on the claims of Stet's
-CSV reader, and are about calls that return, so they don't rule out a panic. Nor do they show that
-the file itself is complete: one that was cut short may load with fewer slabs or flaws.
+text is folded to fit or handed to a widget, and a slab to the code that draws it. They rely on the
+claims of Stet's CSV reader, and are about calls that return, so they don't rule out a panic. Nor do
+they show that the file itself is complete: one that was cut short may load with fewer slabs or
+flaws.
 
 ## What's only tested
 - That a good file is accepted, that its separator is guessed, and that blocks keep the file's order.
@@ -139,12 +141,12 @@ the file itself is complete: one that was cut short may load with fewer slabs or
 - Reading the typed fields, the keys, the selection, scrolling and jumping.
 - The heading's count, "only 7 of 12" and "and 9 more", and that measurements don't break in a range.
 - That a plan's panels are all drawn, with their numbers, and unlike their neighbours.
-- Turning millimetres into cells, and the layout: that each slab reaches the screen, with its
-  picture under its own caption. The same goes for the list's rows and all other wording.
+- Turning millimetres into cells, and the layout: that each slab and measurement reaches the screen,
+  with each picture under its own caption. The same goes for the list's rows and all other wording.
 
-The pictures, the list, the plans and the suitable slabs' captions are compared with a slow model of the stone,
-from generated stock files to whole screens. That a block's slabs are in sawing order is checked as
-it's loaded.
+The pictures, the list, the plans and the suitable slabs' captions are compared with a slow model of
+the stone, from generated stock files to whole screens. That a block's slabs are in sawing order is
+checked as it's loaded.
 
 With 100,000 slabs of five flaws each, loading takes about 0.2 s and a key under half a second. With
 500 slabs of 1,000 small flaws each, the slowest key takes about 1 s. Those are for quantity 1.
