@@ -1,8 +1,12 @@
 # Notes
 
 ## Open questions
-- **Is a slab spare if its only partner is in the plan?** It's marked so, since it could give a pair
-  with that neighbour. But it can't be sold as a pair once the plan has been cut.
+- **Should the old stock still be offered when `r` can't read the file?** It is, so that the sale can
+  go on, with a warning that stays until the file has been read. But the edit that went wrong may be
+  a new flaw or a sold slab, which the old stock doesn't have.
+- **Can `r` meet a file that's only half saved?** If what's there is valid, it's taken as the stock, as
+  at the start (rule 7). Requiring a final line break would catch a cut inside a row, but would refuse
+  files that load today.
 
 ## Rules that must always hold
 1. A proposed panel never overlaps a flaw.
@@ -23,10 +27,20 @@
 12. No slab appears twice in a plan.
 13. A block's plan has exactly the quantity that the list promises, and no block is called short if
     rows or columns of panels could fill the order.
+14. Pressing `r` never loses the order that I typed, never changes the stock file, and never closes
+    the program.
+15. A slab that's marked spare can still be sold, for this size, once the plan has been cut.
 
 ## Other rules that a user would notice
 - Sizes are millimetres only. `m` is a command, so `2m x 1m` is an order for 2 by 1 mm.
-- The stock is read once, at the start.
+- The stock is read at the start, and again only at `r`. Until the next key or paste, the screen then
+  says how many blocks and slabs it has.
+- After `r`, the selection stays on the block of the same name if that's listed, and otherwise goes to
+  the first row. An open block is shown from its top, even if it's no longer listed. If it has left
+  the file, the list comes back.
+- If `r` finds the file missing, unreadable or with a mistake, none of it is taken and nothing moves.
+  A warning gives the reason, in at most three rows, until a later `r` succeeds. A stock that came
+  from a pipe can't be read again.
 - The slabs of a block share their bottom left corner, as seen from the front. One that has lost its
   left or bottom edge is measured from where that corner was, with the missing part marked as a flaw.
 - Lengthwise is along the side that's typed first, even if it's the shorter one.
@@ -56,8 +70,10 @@
 - A plan's panels are numbered from 1, and a pair's halves share a number. Their measurements never
   break inside a range, unless the screen is too narrow for that range by itself.
 - After a plan, every other slab is shown once, by itself, in sawing order. It's spare if it could give
-  a panel, or a pair with either neighbour, and then that stone is highlighted. Otherwise, for a
-  mirrored order, it has the reason of the first pair that it's in.
+  a panel, or a pair with a neighbour outside the plan, and then just that stone is highlighted. If it
+  could give a pair only with a planned neighbour, it's marked "Its partner is in the plan".
+  Otherwise, for a mirrored order, it has the reason of the first pair that it's in.
+- Spare pairs are alternatives, so three spare slabs in a row give either of two pairs, but not both.
 - Right and Left bring the next or previous slab or pair to the top left, even if it was in view.
 - The list cuts a name short after 20 columns. Slabs that don't fit in a row end like "and 9 more".
 - A pair shows the earlier slab's back beside the later one's front. A slab by itself shows the face
