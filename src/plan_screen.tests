@@ -90,7 +90,7 @@ fn block_file(slabs: [Text]) -> Text {
 
 // The titles and what's under them, without the pictures, for a block that's opened after the keys.
 fn captions(stock: Str, keys: Str, size: (Int, Int) = tall) -> List<Text> {
-  words = ["Slab", "–", "spare", "Flaws", "Too small", "veins would", "neighbouring"]
+  words = ["Slab", "–", "spare", "Flaws", "Too small", "veins would", "neighbouring", "partner"]
   lines_after(stock, keys + "\r", size)[5..].filter(line => words.any(word => line.contains(word)))
 }
 
@@ -133,9 +133,60 @@ test "a pair's halves share their numbers, and each is measured on its own face"
   ]
 }
 
-test "a slab is spare if it could give a pair with a neighbour, even one that's in the plan" {
+const partner = "Its partner is in the plan"
+
+test "a slab isn't spare if its only partner is in the plan, before it or after" {
   expect captions(flawed_at_both_ends(), "1000x600m\t3")[4..]
-    == ["Slab 1, front, 3010 × 600", "spare", "Slab 4, back, 3010 × 600", "spare"]
+    == ["✗ Slab 1, front, 3010 × 600", partner, "✗ Slab 4, back, 3010 × 600", partner]
+}
+
+fn three_plain_slabs() -> List<Text> { List.filled(3, "3010,600,horizontal,0,,front") }
+
+// The columns that are highlighted in the picture of a slab that's alone on its shelf, counted from
+// the slab's left edge.
+fn highlighted(stock: Str, keys: Str, slab: Int) -> List<Int> {
+  lines = frame_of(stock, keys + "\r", tall).text().lines()
+  title = lines.find_where(line => line.contains("Slab {slab},")) else panic("it isn't shown")
+  var columns = List<Int>()
+  for line in lines[title + 2..] {
+    if line.contains("Slab") or line.contains("usable") { break }
+    for column, glyph in line.char_list()[3..] {
+      if glyph == '·' { columns.push_unique(column) }
+    }
+  }
+
+  columns.sorted()
+}
+
+test "the third of three slabs has lost its partner to a mirrored plan, but is spare otherwise" {
+  stock = block_file(three_plain_slabs())
+  expect rows(lines_after(stock, "1000x600m\t3")) == ["A 1+2"]
+  expect captions(stock, "1000x600m\t3")[4..] == ["✗ Slab 3, front, 3010 × 600", partner]
+  expect highlighted(stock, "1000x600m\t3", slab: 3).is_empty()
+
+  expect rows(lines_after(stock, "1000x600\t3")) == ["A 1"]
+  expect captions(stock, "1000x600\t3").join(" ").count("spare") == 2
+}
+
+test "only the stone of a pair outside the plan is highlighted" {
+  stock = block_file(three_plain_slabs() + ["3010,600,horizontal,0,0 0 2010 600,front"])
+  expect captions(stock, "1000x600m\t3")[4..]
+    == ["Slab 3, front, 3010 × 600", "spare", "Slab 4, front, 3010 × 600", "spare"]
+
+  // The slab is 35 cells long, and the 24th has the flaw's end.
+  expect highlighted(stock, "1000x600m\t3", slab: 3) == List.filled_by(12, at => 23 + at)
+  expect highlighted(stock, "1000x600m\t3", slab: 4) == List.filled_by(11, at => 24 + at)
+}
+
+test "with a millimetre more of flaw, neither slab is spare, and each has its own reason" {
+  stock = block_file(three_plain_slabs() + ["3010,600,horizontal,0,0 0 2011 600,front"])
+  expect captions(stock, "1000x600m\t3")[4..] == [
+    "✗ Slab 3, front, 3010 × 600",
+    partner,
+    "✗ Slab 4, front, 3010 × 600",
+    "Flaws are in the way",
+  ]
+  expect highlighted(stock, "1000x600m\t3", slab: each(3, 4)).is_empty()
 }
 
 test "a slab that gives no pair has its reason, and a block that gives none stays open" {

@@ -17,19 +17,32 @@ spec fn could_give(block: Block, order: Order, at: Int, panel: Rect) -> Bool {
   }
 }
 
+// The same, from slabs that the plan doesn't use.
+spec fn could_spare(block: Block, order: Order, plan: [Share], at: Int, panel: Rect) -> Bool {
+  any stack: Stack, lay: Lay {
+    includes(stack, at)
+      and not is_used(plan, stack.first)
+      and not is_used(plan, stack.last)
+      and fills(block, order, stack.first, stack.last, lay, panel)
+  }
+}
+
 // Whether all that's said of a slab outside the plan is true.
-spec fn is_left_over(outcome: Outcome, block: Block, order: Order, at: Int) -> Bool {
+spec fn is_left_over(outcome: Outcome, block: Block, order: Order, plan: [Share], at: Int) -> Bool {
   opaque
-  is_spare = any panel: Rect { could_give(block, order, at, panel) }
+  suits = any panel: Rect { could_give(block, order, at, panel) }
+  is_spare = any panel: Rect { could_spare(block, order, plan, at, panel) }
   match outcome {
     :spare(usable) => is_spare and every x: Int, y: Int {
-      (any area in usable { covers(area, x, y) })
-        == any panel: Rect { could_give(block, order, at, panel) and covers(panel, x, y) }
+      (any area in usable { covers(area, x, y) }) == any panel: Rect {
+        could_spare(block, order, plan, at, panel) and covers(panel, x, y)
+      }
     }
+    :misfit(:partner_planned) => suits and not is_spare
     :misfit(:no_neighbour) => every stack: Stack {
       not (includes(stack, at) and is_stack_for(stack, block, order))
     }
-    :misfit(reason) => not is_spare and any stack: Stack {
+    :misfit(reason) => not suits and any stack: Stack {
       includes(stack, at)
         and is_stack_for(stack, block, order)
         and explains(reason, block.slabs[stack.first..stack.last + 1], order)
@@ -86,7 +99,7 @@ spec fn shows_others(
     at == finding.stack.last
       and at < end
       and not is_used(plan, at)
-      and is_left_over(finding.outcome, block, order, at)
+      and is_left_over(finding.outcome, block, order, plan, at)
   }
     and every at in 0..end {
       is_used(plan, at) or any finding in findings { finding.stack.first == at }
@@ -131,9 +144,9 @@ pub fn survey_plan(block: Block, order: Order, plan: [Share]) -> List<Finding> {
   for at in 0..block.slabs.size {
     invariant shows_others(others, plan, block, order, at)
 
-    if plan.any(share => share.stack.first == at or share.stack.last == at) { continue }
+    if is_planned(plan, at) { continue }
     alone = Stack { first: at, last: at }
-    others.push(Finding { stack: alone, outcome: left_over(block, order, at) })
+    others.push(Finding { stack: alone, outcome: left_over(block, order, plan, at) })
   }
 
   shares + others
@@ -148,38 +161,54 @@ fn planned(block: Block, order: Order, share: Share, first_number: Int) -> Findi
   Finding { stack: share.stack, outcome: :planned(first_number, panels, usable) }
 }
 
-fn left_over(block: Block, order: Order, at: Size) -> Outcome {
+fn is_planned(plan: [Share], at: Size) -> Bool {
+  claim result == is_used(plan, at)
+
+  plan.any(share => share.stack.first == at or share.stack.last == at)
+}
+
+fn left_over(block: Block, order: Order, plan: [Share], at: Size) -> Outcome {
   require at < block.slabs.size
-  claim is_left_over(result, block, order, at)
+  claim is_left_over(result, block, order, plan, at)
 
   stacks = stacks_with(block, order, at)
   first = stacks.first() else return :misfit(:no_neighbour)
-  var usable = List<Rect>()
+  var usable = List<Rect>(), suits = false
   for done, stack in stacks {
     invariant every x: Int, y: Int {
       (any area in usable { covers(area, x, y) }) == any each_stack in stacks[..done] {
-        any lay: Lay, panel: Rect {
-          fills(block, order, each_stack.first, each_stack.last, lay, panel) and covers(panel, x, y)
-        }
+        not is_used(plan, each_stack.first)
+          and not is_used(plan, each_stack.last)
+          and any lay: Lay, panel: Rect {
+            fills(block, order, each_stack.first, each_stack.last, lay, panel)
+              and covers(panel, x, y)
+          }
       }
     }
 
-    usable.append(usable_stone(block, order, stack))
+    areas = usable_stone(block, order, stack)
+    if areas.is_empty() { continue }
+    suits = true
+    if not is_planned(plan, stack.first) and not is_planned(plan, stack.last) {
+      usable.append(areas)
+    }
   }
 
   prove every x: Int, y: Int {
-    (any area in usable { covers(area, x, y) })
-      == any panel: Rect { could_give(block, order, at, panel) and covers(panel, x, y) }
+    (any area in usable { covers(area, x, y) }) == any panel: Rect {
+      could_spare(block, order, plan, at, panel) and covers(panel, x, y)
+    }
   }
 
   prove every panel: Rect {
-    if could_give(block, order, at, panel) { not usable.is_empty() }
+    if could_spare(block, order, plan, at, panel) { not usable.is_empty() }
   } by {
     prove covers(panel, panel.left, panel.bottom)
   }
 
   prove if usable.first() is some(area) { covers(area, area.left, area.bottom) }
-  if usable.is_empty() { :misfit(why_not(first.slabs(block), order)) } else { :spare(usable) }
+  if not usable.is_empty() { return :spare(usable) }
+  :misfit(if suits { :partner_planned } else { why_not(first.slabs(block), order) })
 }
 
 fn usable_stone(block: Block, order: Order, stack: Stack) -> List<Rect> {

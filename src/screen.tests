@@ -265,14 +265,23 @@ fn expect_open_plan(open: Screen, sketches: [Sketch], name: Str, demand: Demand)
     number += count
   }
 
-  // There are no other panels, each slab is shown once, and the others are spare if they suit.
+  // There are no other panels, and each slab is shown once.
   words = List.filled_by(open.lines.size - 5, row => open.words(5 + row)).flat_map(line => line)
   slabs = sketches.filter(sketch => sketch.block.name == name)
-  suitable = suitable_stacks(sketches, name, demand.wish, demand.is_mirrored)
   expect words.count(word => word == "from") == (number - 1) * halves
   expect slabs.all(slab => words.join(" ").count("Slab {slab.number},") == 1)
-  expect words.count(word => word == "spare")
-    == slabs.count(slab => suitable.any(stack => stack.has(slab))) - ticks.size
+
+  // A slab is spare if it suits once the plan's slabs have left the yard. Any other that suited
+  // before has lost its partner.
+  left = slabs.filter(slab => not plan.any(part => part.0.has(slab)))
+  before = suitable_stacks(slabs, name, demand.wish, demand.is_mirrored)
+  after = suitable_stacks(left, name, demand.wish, demand.is_mirrored)
+  verdicts = left.sorted_by(slab => slab.number).filter_map(slab => {
+    if after.any(stack => stack.has(slab)) { return "spare" }
+    if before.any(stack => stack.has(slab)) { "partner" } else { none }
+  })
+
+  expect words.filter(word => word == "spare" or word == "partner").join(" ") == verdicts.join(" ")
 }
 
 fn expect_plans(sketches: [Sketch], demand: Demand, columns: Int) {

@@ -5,11 +5,12 @@ import ./order { Lay, Order, allows }
 import ./search { Offer, Stack, fills, is_sound, offer_from, stack_from }
 import ./stock { Block, Slab }
 
-pub table Misfit | message: Str {
-  no_neighbour   | "No neighbouring slab in stock"
-  too_small      | "Too small once it's trimmed"
-  wrong_veins    | "The veins would run the wrong way"
-  flawed         | "Flaws are in the way"
+pub table Misfit  | message: Str {
+  no_neighbour    | "No neighbouring slab in stock"
+  too_small       | "Too small once it's trimmed"
+  wrong_veins     | "The veins would run the wrong way"
+  flawed          | "Flaws are in the way"
+  partner_planned | "Its partner is in the plan"
 }
 
 // Only an order for one `fits`. For several, a slab that suits is either planned or spare.
@@ -49,7 +50,7 @@ spec fn suits_but_for_flaws(stack: [Slab], order: Order) -> Bool {
 pub spec fn explains(reason: Misfit, stack: [Slab], order: Order) -> Bool {
   is_big_enough = any lay: Lay { has_room(stack, order, lay) }
   match reason {
-    :no_neighbour => false
+    :no_neighbour | :partner_planned => false
     :too_small => not is_big_enough
     :wrong_veins => is_big_enough and not suits_but_for_flaws(stack, order)
     :flawed => suits_but_for_flaws(stack, order)
