@@ -18,13 +18,14 @@ pub type App {
   pub readonly form: Form,
   pub readonly matches: Frozen<List<Match>>,
   pub readonly opened: Frozen<OpenBlock>? = none,
-  pub selected: Size = 0,    // a position in `matches`
-  pub field: Field = :size,  // where typing goes
+  pub readonly restocks: Size = 0,  // how many times the stock has been replaced
+  pub selected: Size = 0,           // a position in `matches`
+  pub field: Field = :size,         // where typing goes
 }
-  // The stock stays as it was loaded.
-  claim every method { @blocks == old @blocks }
+  // The stock stays as it was loaded, until `restock` replaces it.
+  claim every method except [restock] { @blocks == old @blocks }
 
-  // The list is never left over from an earlier order.
+  // The list is never left over from an earlier order, or an earlier stock.
   claim @matches.value == matches_for(@blocks.value, @form)
 
   // It follows the rules, for the order that's in the form.
@@ -117,6 +118,32 @@ pub fn App.set_form(edit self, form: Form) {
   @selected = @matches.value.find_where(found => found.block == selected_block) else 0
   if @opened?.block is some(block) {
     @opened = Frozen.of(open_block(@blocks.value, @matches.value, block, form))
+  }
+}
+
+// The name of the open block, or else of the selected one.
+fn App.current_name(self) -> Text? {
+  block = try (@opened?.block else @matches.value.get(@selected)?.block)
+  @blocks.value[block].name
+}
+
+// Blocks may have moved in the file, so the selected one and the open one are found by name.
+pub fn App.restock(edit self, take blocks: List<Block>) {
+  claim @blocks.value == old blocks
+
+  // The harm that must never happen: the order has to be typed again.
+  claim @form == old @form and @field == old @field
+
+  name = @current_name()
+  current = blocks.find_where(block => block.name == name)
+  @blocks = Frozen.of(blocks)
+  @restocks += 1
+  @matches = Frozen.of(matches_for(@blocks.value, @form))
+  @selected = @matches.value.find_where(found => found.block == current) else 0
+  @opened = if @opened is not none and current is some(block) {
+    Frozen.of(open_block(@blocks.value, @matches.value, block, @form))
+  } else {
+    none
   }
 }
 
