@@ -12,6 +12,9 @@ import ./survey { Finding, shows_as_suitable, survey }
 
 pub data OpenBlock { block: Size, findings: List<Finding> }
 
+// What came of reading the stock file again.
+pub type Notice = read_again | not_read(reason: Text)
+
 // The event loop copies the state at each key, so its large parts are frozen.
 pub type App {
   pub readonly blocks: Frozen<List<Block>>,
@@ -21,6 +24,7 @@ pub type App {
   pub readonly restocks: Size = 0,  // how many times the stock has been replaced
   pub selected: Size = 0,           // a position in `matches`
   pub field: Field = :size,         // where typing goes
+  pub notice: Notice? = none,
 }
   // The stock stays as it was loaded, until `restock` replaces it.
   claim every method except [restock] { @blocks == old @blocks }

@@ -21,12 +21,12 @@ Options is cli.Cli { stock as "STOCK" }
 const time_to_stop = 5s
 
 // Takes over the terminal, runs the view until it ends, and then puts the terminal back.
-fn run_on_screen(edit app: App) -> ui.Ending {
+fn run_on_screen(edit app: App, stock_path: Path) -> ui.Ending {
   // No key here takes Alt, so Escape and a quick second key are two keys.
   options = ui.Options { uses_alt: false }
   (ending, received) = terminal.full_screen(time_to_stop, screen => with ScreenIo = screen.io() {
     ui.run(edit app, options, (edit draft, edit provider) => with ui.View = edit provider {
-      view.show(edit draft)
+      view.show(edit draft, stock_path)
     })
   })
 
@@ -43,7 +43,7 @@ fn main() -> u8 {
   }
 
   var app = App.new(blocks)
-  ending = run_on_screen(edit app) catch e {
+  ending = run_on_screen(edit app, options.stock.path()) catch e {
     return io.report(1, "slabs: can't use the terminal: {e}")
   }
 

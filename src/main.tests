@@ -1,6 +1,7 @@
 // These tests run the real main on a fake terminal. Time is simulated, so waiting takes no time.
 import sockets { FakeSignals }
 import system { FakeDisk, FakeEnv, FakeLog, FakeStdin, FakeStdout }
+import tasks
 import unix { FakeTerminal }
 
 const stock_text = "block,slab,length,height,veins,trim,flaws\nA,1,3000,1800,horizontal,50,\n"
@@ -67,4 +68,25 @@ test "a stock file that's missing is reported" {
   run_as_written()
   Fs.files.clear()
   expect main() == 1 and Log.lines.any(line => line.contains("no such file"))
+}
+
+test "r shows the file as it is now, and nothing that's wrong with it ends the program" {
+  run_as_written()
+  Stdin.after(1s, "20x10")
+  Stdin.after(3s, "r0")
+  Stdin.after(4s, "\x0c")  // Ctrl-L sends the whole screen again.
+  Stdin.after(5s, "q")
+  (edited, shown) = each(
+    (concat([stock_text, "B,1,30,200,horizontal,0,"]), "Suitable: 2 of 2 blocks"),
+    (concat([stock_text, "B,1,30"]), "old stock: line 3: "),
+    (concat([stock_text, [0xff]]), "old stock: stock.csv: "),
+  )
+  (code, _) = tasks.all(() => main(), () => edit_later(edited))
+  expect code == 0 and Fs.files["stock.csv"] == edited
+  expect Stdout.out.contains(shown) and Stdout.out.contains("One panel of 20 × 100 mm")
+}
+
+fn edit_later(contents: [u8]) {
+  _ = tasks.sleep(2s)
+  Fs.files["stock.csv"] = copy contents
 }

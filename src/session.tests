@@ -5,14 +5,25 @@ import ./app { App }
 import ./stock_file
 import ./view
 
-fn render(edit session: ui.Session, edit app: App) -> Frame {
-  session.render((edit provider) => with ui.View = edit provider { view.show(edit app) })
+// The program as it runs. Only r looks at stock.csv, so other tests need no disk.
+pub type Running { app: App, session: ui.Session }
+
+pub fn Running.new(stock: Str, size: (Int, Int) = (80, 24)) -> Running {
+  var running = Running { app: App.new(stock_file.parse(stock)), session: ui.Session.new(size) }
+  _ = running.press("")
+  running
+}
+
+// Returns what's on the screen after these keys.
+pub fn Running.press(edit self, keys: Str) -> Frame {
+  @session.send_keys(keys, uses_alt: false)
+  @session.render((edit provider) => with ui.View = edit provider {
+    view.show(edit @app, "stock.csv")
+  })
 }
 
 // Loads the stock, and returns what's on the screen after these keys.
 pub fn frame_of(stock: Str, keys: Str, size: (Int, Int)) -> Frame {
-  var app = App.new(stock_file.parse(stock)), session = ui.Session.new(size)
-  _ = render(edit session, edit app)
-  session.send_keys(keys, uses_alt: false)
-  render(edit session, edit app)
+  var running = Running.new(stock, size)
+  running.press(keys)
 }

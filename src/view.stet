@@ -6,20 +6,31 @@ import ./block_view
 import ./form { Field, Form, next_direction }
 import ./order { Order, usual_quantity, usual_saw }
 import ./plan { falls_short, total }
+import ./reread { read_again }
 import ./search { Match }
 import ./stock { Block }
 import ./wording
 
 const muted = Style { dim: true }
 const short = Style { color: :yellow }
+const warning = Style { color: :red }
 const chosen = Style { bold: true, color: :cyan }
 
 // This runs again after every key, so it changes the state only inside a handler.
-pub fn show(edit app: App) {
+pub fn show(edit app: App, stock_path: Path) {
+  // The list takes some keys for itself, so this looks at each one first. A warning stays, since
+  // the stock on the screen is still out of date.
+  if app.notice is some(:read_again) {
+    ui.intercept_keys(_ => {
+      app.notice = none
+      false
+    })
+  }
+
   order_panel(app.form, app.field)
   if app.opened is some(open) {
-    // Another order sorts the slabs differently, so the new name scrolls back to the top.
-    ui.component("{app.form}", () => {
+    // Another order or stock sorts the slabs differently, so the new name scrolls back to the top.
+    ui.component("{app.restocks} {app.form}", () => {
       block_view.show(app.blocks.value[open.block], open.findings, app.form.order())
     })
 
@@ -29,11 +40,22 @@ pub fn show(edit app: App) {
     if not app.matches.is_empty() and ui.is_pressed(:enter, help: "open") { app.open_selected() }
   }
 
-  shared_keys(edit app)
+  shared_keys(edit app, stock_path)
+  notice_row(app)
   ui.row(gap: 2, () => {
-    ui.label(if app.opened is none { "↑↓ choose" } else { "↑↓ scroll  ←→ jump" }, style: muted)
+    ui.label(if app.opened is none { "↑↓ choose" } else { "↑↓←→ move" }, style: muted)
     ui.key_help()
   })
+}
+
+fn notice_row(app: App) {
+  match (app.notice else return) {
+    :read_again => ui.text("Stock read again: {wording.stock_size(app.blocks.value)}")
+    // A mistake may quote a cell of any length.
+    :not_read(reason) => ui.column(height: :at_most(3), () => {
+      ui.text("Couldn't read the file, so this is the old stock: {reason}", warning)
+    })
+  }
 }
 
 fn order_panel(form: Form, current: Field) {
@@ -59,7 +81,7 @@ fn order_panel(form: Form, current: Field) {
 
     match form.read() {
       :unfinished => ui.label("Type the panel's length x width in mm, as in 2400x900", style: muted)
-      :invalid(field) => ui.label("{field.title}: {field.advice}", style: Style { color: :red })
+      :invalid(field) => ui.label("{field.title}: {field.advice}", style: warning)
       :complete(order) => ui.label(wording.order_summary(order))
     }
   })
@@ -84,12 +106,13 @@ fn settings_row(settings: [Setting]) {
 }
 
 // The fields aren't text inputs, which would take the letters that are commands here.
-fn shared_keys(edit app: App) {
+fn shared_keys(edit app: App, stock_path: Path) {
   var form = copy app.form
   if ui.is_pressed(:tab, help: "field") { app.field = app.field.next }
   if ui.is_pressed(:char('c'), help: "clear") { form.typed(app.field).clear() }
   if ui.is_pressed(:char('v'), help: "veins") { form.direction = next_direction(form.direction) }
   if ui.is_pressed(:char('m'), help: "mirror") { form.is_mirrored = not form.is_mirrored }
+  if ui.is_pressed(:char('r'), help: "reread") { read_again(edit app, stock_path) }
   if ui.is_pressed(:char('q'), help: "quit") { ui.quit() }
 
   // Any other character is taken, even if the form will refuse it, since dropping one would turn

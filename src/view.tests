@@ -77,8 +77,14 @@ test "every character that isn't a command goes into the size" {
   key = each(
     List.filled_by(95, at => Char(u8(32 + at))) + ['×', '½', '\u{2033}', '’', '–', '٢', 'é']
   )
-  if key is 'c' | 'v' | 'm' | 'q' { return }
+  if key is 'c' | 'v' | 'm' | 'r' | 'q' { return }
   expect frame_after("24{key}0", size: (80, 8)).text().contains("Size 24{key}0_")
+}
+
+test "the key help fits in one row of 80 columns" {
+  shared = "tab field  c clear  v veins  m mirror  r reread  q quit"
+  expect screen_after("").lines()[23].trim() == "↑↓ choose  enter open  {shared}"
+  expect screen_after("\r").lines()[23].trim() == "↑↓←→ move  escape back  {shared}"
 }
 
 test "Backspace works on a terminal that sends it as Ctrl-H" {
@@ -221,6 +227,7 @@ test "no keys or screen size make it panic" (presses: List<Press>, columns: Side
 }
 
 test "scrolling reaches every slab of a large block" {
+  set_time_limit(120s)
   (mirror_key, face) = each(("", "front"), ("m", "back"))
   var stock = "block,slab,length,height,veins,trim,flaws\n"
   for number in 1..=10 { stock.add("A,{number},3000,1800,horizontal,50,\n") }

@@ -47,6 +47,11 @@ pub fn stack_list(stacks: [Stack], block: Block, columns: Int) -> Text {
   names
 }
 
+pub fn stock_size(blocks: [Block]) -> Text {
+  slabs = blocks.sum(block => block.slabs.size)
+  "{blocks.size.with_noun("block", "blocks")}, {slabs.with_noun("slab", "slabs")}"
+}
+
 pub fn largest_size(block: Block) -> Text {
   slab = block.slabs.max_by(each_slab => each_slab.length * each_slab.height) else return ""
   "{slab.length} × {slab.height}"
