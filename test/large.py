@@ -9,6 +9,7 @@ import select
 import struct
 import subprocess
 import termios
+import threading
 import time
 
 
@@ -66,6 +67,8 @@ def check(blocks, slabs, flaws, size=b"2400x900", title=None):
         wait_for(terminal, f"Suitable: {blocks}")
         os.write(terminal, b"\r")
         wait_for(terminal, f"Block B0: {title or f'{slabs - 1:,} suitable pairs'}")
+        os.write(terminal, b"r")
+        wait_for(terminal, f"Stock read again: {blocks} block")
 
 
 def seconds_used(program):
@@ -94,7 +97,18 @@ def check_each_key(keys):
             assert seconds_used(program) - before < 1, f"{key!r} of {keys!r} was slow"
 
 
-check_each_key("\t999\t\t1200x600m\x7f\x7fvv\rm")
+def check_pipe():
+    """A pipe's writer has gone by the time of r, which mustn't wait for another."""
+    os.mkfifo("stock.csv")
+    threading.Thread(target=write_stock, args=("stock.csv", 1, 2, []), daemon=True).start()
+    with running() as (terminal, _):
+        os.write(terminal, b"r")
+        wait_for(terminal, "this is the old stock")
+    os.remove("stock.csv")
+
+
+check_pipe()
+check_each_key("\t999\t\t1200x600m\x7f\x7fvv\rmr")
 
 check(blocks=500, slabs=200, flaws=band(5))
 check(blocks=1, slabs=100_000, flaws=band(2))

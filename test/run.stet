@@ -42,6 +42,11 @@ fn main() {
   wait_for(terminal, edit screen, "Suitable: 1 of 2 blocks")
   terminal.add("\r".bytes)
   wait_for(terminal, edit screen, "400–2800 from right, 300–1200 up")
+
+  // As many editors do, this puts a new file in the old one's place.
+  io.save("stock.csv", stock.replace("0 0 400 1800", "0 0 450 1800"))
+  terminal.add("r".bytes)
+  wait_for(terminal, edit screen, "450–2850 from right, 300–1200 up")
   terminal.add("q".bytes)
 
   // Read to the end, since it can't end while the terminal's buffer is full.
