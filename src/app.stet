@@ -138,6 +138,13 @@ pub fn App.restock(edit self, take blocks: List<Block>) {
   // The harm that must never happen: the order has to be typed again.
   claim @form == old @form and @field == old @field
 
+  // An open block stays open just if the stock still has one of its name.
+  claim (@opened is not none)
+    == (old @opened is not none
+      and any block in @blocks.value { block.name == (old self).current_name() })
+
+  claim if @opened is some(open) { @blocks.value[open.block].name == (old self).current_name() }
+
   name = @current_name()
   current = blocks.find_where(block => block.name == name)
   @blocks = Frozen.of(blocks)

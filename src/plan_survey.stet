@@ -186,8 +186,13 @@ fn left_over(block: Block, order: Order, plan: [Share], at: Size) -> Outcome {
       }
     }
 
+    invariant if suits {
+      any panel: Rect { could_give(block, order, at, panel) }
+    }
+
     areas = usable_stone(block, order, stack)
     if areas.is_empty() { continue }
+    prove covers(areas[0], areas[0].left, areas[0].bottom)
     suits = true
     if not is_planned(plan, stack.first) and not is_planned(plan, stack.last) {
       usable.append(areas)
@@ -267,4 +272,29 @@ pub proof fn an_open_block_is_safe_to_cut(
 ) {
   require is_opened(findings, block, order, plan)
   claim every finding in findings { is_safe_to_cut(finding, block, order) }
+}
+
+spec fn is_cut_up(findings: [Finding], at: Int) -> Bool {
+  any finding in findings {
+    finding.outcome is :planned(_, _, _) and finding.stack.first <= at <= finding.stack.last
+  }
+}
+
+// The harm that must never happen: a customer is promised a spare slab, and once the panels on the
+// screen have been cut, it or its partner is gone.
+pub proof fn a_spare_slab_can_be_sold(
+  findings: [Finding],
+  block: Block,
+  order: Order,
+  plan: [Share],
+  spare: Finding,
+) {
+  require is_plan_survey(findings, block, order, plan)
+  require findings.has(spare), spare.outcome is :spare(_)
+  claim any first: Int, last: Int, lay: Lay, panel: Rect {
+    (spare.stack.first == first or spare.stack.first == last)
+      and fills(block, order, first, last, lay, panel)
+      and not is_cut_up(findings, first)
+      and not is_cut_up(findings, last)
+  }
 }

@@ -18,6 +18,10 @@ const chosen = Style { bold: true, color: :cyan }
 
 // This runs again after every key, so it changes the state only inside a handler.
 pub fn show(edit app: App, stock_path: Path) {
+  // Only r reads the file again.
+  claim never uses files except [read_again]
+  claim before read_again(_, _) { ui.is_pressed(:char('r'), _, _) returned true }
+
   // The list takes some keys for itself, so this looks at each one first. A warning stays, since
   // the stock on the screen is still out of date.
   if app.notice is some(:read_again) {
