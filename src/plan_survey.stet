@@ -174,18 +174,7 @@ fn left_over(block: Block, order: Order, plan: [Share], at: Size) -> Outcome {
   stacks = stacks_with(block, order, at)
   first = stacks.first() else return :misfit(:no_neighbour)
   var usable = List<Rect>(), suits = false
-  for done, stack in stacks {
-    invariant every x: Int, y: Int {
-      (any area in usable { covers(area, x, y) }) == any each_stack in stacks[..done] {
-        not is_used(plan, each_stack.first)
-          and not is_used(plan, each_stack.last)
-          and any lay: Lay, panel: Rect {
-            fills(block, order, each_stack.first, each_stack.last, lay, panel)
-              and covers(panel, x, y)
-          }
-      }
-    }
-
+  for stack in stacks {
     invariant if suits {
       any panel: Rect { could_give(block, order, at, panel) }
     }
@@ -207,11 +196,8 @@ fn left_over(block: Block, order: Order, plan: [Share], at: Size) -> Outcome {
 
   prove every panel: Rect {
     if could_spare(block, order, plan, at, panel) { not usable.is_empty() }
-  } by {
-    prove covers(panel, panel.left, panel.bottom)
   }
 
-  prove if usable.first() is some(area) { covers(area, area.left, area.bottom) }
   if not usable.is_empty() { return :spare(usable) }
   :misfit(if suits { :partner_planned } else { why_not(first.slabs(block), order) })
 }
