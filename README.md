@@ -47,6 +47,10 @@ open block numbers and measures each one, and then shows the other slabs as spar
 they're not. Panels that touch in a picture are drawn with different lines, and each has its number
 if there's room.
 
+A spare slab can still be sold for this size once the plan has been cut. So for a mirrored order it
+needs a neighbour outside the plan. One that could pair only with a planned slab is marked "Its
+partner is in the plan".
+
 Quantity is 1 to 999 panels, or pairs if it's mirrored, and Saw is 0 to 50 mm. Empty, they mean 1
 and 5.
 
@@ -61,6 +65,7 @@ and 5.
 | ↑ ↓, Page Up, Page Down, Home, End | chooses a block, or scrolls an open one |
 | → ← | jumps to an open block's next or previous slab or pair |
 | Enter, Escape | opens the block, and goes back |
+| `r` | reads the stock file again, and keeps the order |
 | `q` | quits |
 
 ## The stock file
@@ -84,6 +89,11 @@ It's CSV in UTF-8, with a row for each slab, in any order. Lengths are whole mil
 If the file has a mistake, the program names its line and doesn't start. But the final line break is
 optional, so a file that was cut short in its last row may still load, and a panel may then be
 proposed across a flaw that was lost.
+
+After the file has been edited, press `r`. The order stays as it was typed, the selected or open
+block is found again by its name, and the screen says, for example, "Stock read again: 8 blocks, 34
+slabs". If the file is missing or has a mistake, the program goes on with the old stock, and a warning
+gives the reason until `r` succeeds.
 
 ## What's proved
 For any stock file that's accepted:
@@ -116,15 +126,26 @@ For any order of several:
   ordered.
 - The list has just the blocks that give anything, once each, most first and then in the stock's order.
 - An open block starts with the plan that the list has for it, with just that many panels, numbered
-  from 1. Every other slab follows once. It's spare if it could give a panel or a pair, and otherwise
-  its reason is true of it, or of a pair that it's in.
-- The usable stone of a planned or spare slab is just what one panel or pair could be cut from.
+  from 1. Every other slab follows once. It's spare just if it could give a panel, or a pair with a
+  neighbour outside the plan, so it can still be sold once the plan has been cut. It has "Its partner
+  is in the plan" just if it could give a pair only with a planned neighbour. Any other reason is true
+  of it, or of a pair that it's in.
+- The usable stone of a planned slab is just what one panel or pair could be cut from. So is that of a
+  spare one, counting only pairs outside the plan.
 
 For both:
 - A cutter who stands at the face that's named above a picture, and measures a panel's numbers from
   the named edge, marks just that panel. That panel is good in the slab that's named. A pair is
   captioned and drawn from the earlier slab's back and the later one's front.
-- The list and the open block are never left over from an earlier order.
+- The list and the open block are never left over from an earlier order, or an earlier stock.
+
+For reading the stock again:
+- It writes to no file.
+- It changes neither the order, with its veins and mirroring, nor the current field.
+- Either the stock becomes what was read from the file, by the rules above, or the stock and the open
+  block stay as they were and a warning is set.
+- With a new stock, an open block stays open just if there's still a block of its name, and is then
+  that block.
 
 The proofs start from the file's text and the order that was read from the keys. They stop where
 text is folded to fit or handed to a widget, and a slab to the code that draws it. They rely on the
@@ -139,6 +160,8 @@ flaws.
 - That a stray quote can't join two rows into one, and that a hidden character in a name can't split
   a block.
 - Reading the typed fields, the keys, the selection, scrolling and jumping.
+- That `r` takes a good file, that no other key does, that it isn't typed into a field, and that it
+  doesn't end the program. Where it leaves the selection and the scrolling, and what it says.
 - The heading's count, "only 7 of 12" and "and 9 more", and that measurements don't break in a range.
 - That a plan's panels are all drawn, with their numbers, and unlike their neighbours.
 - Turning millimetres into cells, and the layout: that each slab and measurement reaches the screen,
