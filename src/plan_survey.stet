@@ -140,13 +140,17 @@ pub fn survey_plan(block: Block, order: Order, plan: [Share]) -> List<Finding> {
     number += share.count
   }
 
+  is_planned = planned_slabs(block, plan)
   var others = List<Finding>()
   for at in 0..block.slabs.size {
     invariant shows_others(others, plan, block, order, at)
 
-    if is_planned(plan, at) { continue }
+    if is_planned[at] { continue }
     alone = Stack { first: at, last: at }
-    others.push(Finding { stack: alone, outcome: left_over(block, order, plan, at) })
+    others.push(Finding {
+      stack: alone,
+      outcome: left_over(block, order, is_planned, at, proof_only(plan)),
+    })
   }
 
   shares + others
@@ -161,20 +165,51 @@ fn planned(block: Block, order: Order, share: Share, first_number: Int) -> Findi
   Finding { stack: share.stack, outcome: :planned(first_number, panels, usable) }
 }
 
-fn is_planned(plan: [Share], at: Size) -> Bool {
-  claim result == is_used(plan, at)
-
-  plan.any(share => share.stack.first == at or share.stack.last == at)
+spec fn marks_plan(is_planned: [Bool], block: Block, plan: [Share]) -> Bool {
+  is_planned.size == block.slabs.size
+    and every at in 0..block.slabs.size { is_planned[at] == is_used(plan, at) }
 }
 
-fn left_over(block: Block, order: Order, plan: [Share], at: Size) -> Outcome {
+// Returns, for each slab of the block, whether the plan uses it.
+fn planned_slabs(block: Block, plan: [Share]) -> List<Bool> {
+  claim marks_plan(result, block, plan)
+
+  var is_planned = List.filled(block.slabs.size, false)
+  for share in plan {
+    is_planned[share.stack.first] = true
+    is_planned[share.stack.last] = true
+  }
+
+  is_planned
+}
+
+fn left_over(
+  block: Block,
+  order: Order,
+  is_planned: [Bool],
+  at: Size,
+  plan: ProofOnly<List<Share>>,
+) -> Outcome {
   require at < block.slabs.size
+  proved require marks_plan(is_planned, block, plan)
   claim is_left_over(result, block, order, plan, at)
 
   stacks = stacks_with(block, order, at)
   first = stacks.first() else return :misfit(:no_neighbour)
   var usable = List<Rect>(), suits = false
-  for stack in stacks {
+  for done, stack in stacks {
+    // `usable` has the stone of just those that are clear of the plan.
+    invariant every x: Int, y: Int {
+      (any area in usable { covers(area, x, y) }) == any each_stack in stacks[..done] {
+        not is_used(plan, each_stack.first)
+          and not is_used(plan, each_stack.last)
+          and any lay: Lay, panel: Rect {
+            fills(block, order, each_stack.first, each_stack.last, lay, panel)
+              and covers(panel, x, y)
+          }
+      }
+    }
+
     invariant if suits {
       any panel: Rect { could_give(block, order, at, panel) }
     }
@@ -183,9 +218,7 @@ fn left_over(block: Block, order: Order, plan: [Share], at: Size) -> Outcome {
     if areas.is_empty() { continue }
     prove covers(areas[0], areas[0].left, areas[0].bottom)
     suits = true
-    if not is_planned(plan, stack.first) and not is_planned(plan, stack.last) {
-      usable.append(areas)
-    }
+    if not is_planned[stack.first] and not is_planned[stack.last] { usable.append(areas) }
   }
 
   prove every x: Int, y: Int {
