@@ -229,6 +229,8 @@ fn left_over(
 
   prove every panel: Rect {
     if could_spare(block, order, plan, at, panel) { not usable.is_empty() }
+  } by {
+    prove covers(panel, panel.left, panel.bottom)  // Any panel covers its own corner.
   }
 
   if not usable.is_empty() { return :spare(usable) }
