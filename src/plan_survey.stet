@@ -214,7 +214,20 @@ fn left_over(
       any panel: Rect { could_give(block, order, at, panel) }
     }
 
+    // `suits` is false only if none of them so far has a place for the panel.
+    invariant suits or every each_stack in stacks[..done] {
+      every lay: Lay, panel: Rect {
+        not fills(block, order, each_stack.first, each_stack.last, lay, panel)
+      }
+    }
+
     areas = usable_stone(block, order, stack)
+    prove every lay: Lay, panel: Rect {
+      if fills(block, order, stack.first, stack.last, lay, panel) { not areas.is_empty() }
+    } by {
+      prove covers(panel, panel.left, panel.bottom)
+    }
+
     if areas.is_empty() { continue }
     prove covers(areas[0], areas[0].left, areas[0].bottom)
     suits = true
@@ -233,6 +246,8 @@ fn left_over(
     prove covers(panel, panel.left, panel.bottom)  // Any panel covers its own corner.
   }
 
+  // An area's corner is usable stone, so there's a panel to spare.
+  prove if usable.first() is some(area) { covers(area, area.left, area.bottom) }
   if not usable.is_empty() { return :spare(usable) }
   :misfit(if suits { :partner_planned } else { why_not(first.slabs(block), order) })
 }
