@@ -103,55 +103,60 @@ For any stock file that's accepted:
   was measured on.
 - No column is missing, repeated or unknown, and no row has a cell too few or too many.
 
-For any slabs that have been loaded, and any order for one panel or pair:
+For an order of one panel or pair:
 - A proposed panel has the ordered size, overlaps no flaw and no trimmed edge, and is never turned
-  against the requested veins. It lies flat if it can, as far left as it can go, and then as low.
+  against the requested veins. It lies flat if it can, as far left as it can go, and then as low, as
+  seen from the front.
 - A mirrored pair comes from two consecutively numbered slabs of one block, and is one rectangle
   that's good in both.
-- The search misses nothing. It returns just the blocks that can fill the order, with every slab or
-  pair that has sound stone of that size, with the veins as ordered.
-- An open block counts just those slabs or pairs as suitable, so it agrees with the list. They come
-  first, every other slab follows, and the reason why one doesn't suit is true.
-- The usable stone that's handed to a picture is, to the millimetre, just what the panel could be cut
-  from, either way that it may lie.
+- The search misses nothing. It finds just the blocks that can fill the order, and every slab or pair
+  in them that can.
+- An open block has just those slabs or pairs as suitable, so it agrees with the list. They come
+  first, and each other slab or pair follows with a true reason.
+- The usable stone is, to the millimetre, just what the panel could be cut from.
 
-For any order of several:
+For an order of several:
 - Every panel of a plan has the ordered size and veins, and overlaps no flaw and no trimmed edge. A
   pair's panels are the same rectangles in two consecutively numbered slabs.
 - A slab's panels lie the same way round, in rows or in columns, and no two are closer than the saw's
   width. No slab is in a plan twice.
-- No way of cutting such rows or columns gives more of the order than the block's plan, so no block
-  that could fill it is short or left out. Nor does one give as much from fewer slabs, or from as many
-  but earlier ones. Each slab or pair but the last gives all it can, and no more is cut than was
-  ordered.
+- Among layouts of that kind, no plan gives more of the order, or as much from fewer slabs, or from as
+  many but earlier ones. Other layouts aren't tried, so a block that's called short might still fill
+  the order, for example with some panels turned.
+- Each slab or pair but the last gives all it can, and no more is cut than was ordered.
 - The list has just the blocks that give anything, once each, most first and then in the stock's order.
-- An open block starts with the plan that the list has for it, with just that many panels, numbered
-  from 1. Every other slab follows once. It's spare just if it could give a panel, or a pair with a
-  neighbour outside the plan, so it can still be sold once the plan has been cut. It has "Its partner
-  is in the plan" just if it could give a pair only with a planned neighbour. Any other reason is true
-  of it, or of a pair that it's in.
-- The usable stone of a planned slab is just what one panel or pair could be cut from. So is that of a
-  spare one, counting only pairs outside the plan.
+- An open block starts with the plan that the list has for it, with its panels numbered from 1. Every
+  other slab follows once, as spare or with a reason that's true of it, or of a pair that it's in.
+- A slab outside the plan is spare exactly when it could give a panel, or a pair with a neighbour
+  that's outside the plan too. So any one spare slab can still be sold once the plan has been cut,
+  though two may need the same neighbour.
+- A slab is marked "Its partner is in the plan" exactly when it could give a pair only with a planned
+  neighbour.
+- A planned slab's usable stone is just what one panel or pair could be cut from, before any of the
+  plan is cut. A spare slab's is the same, counting only pairs outside the plan.
 
-For both:
+For any order:
 - A cutter who stands at the face that's named above a picture, and measures a panel's numbers from
-  the named edge, marks just that panel. That panel is good in the slab that's named. A pair is
-  captioned and drawn from the earlier slab's back and the later one's front.
+  the named edge, marks just that panel, and it's good in the slab that's named.
+- A pair is captioned and drawn from the earlier slab's back and the later one's front.
 - The list and the open block are never left over from an earlier order, or an earlier stock.
 
 For reading the stock again:
 - It writes to no file.
 - It changes neither the order, with its veins and mirroring, nor the current field.
 - Either the stock becomes what was read from the file, by the rules above, or the stock and the open
-  block stay as they were and a warning is set.
-- With a new stock, an open block stays open just if there's still a block of its name, and is then
-  that block.
+  block stay as they were and a warning is set. That the right block stays open with a new stock is
+  only tested.
 
-The proofs start from the file's text and the order that was read from the keys. They stop where
-text is folded to fit or handed to a widget, and a slab to the code that draws it. They rely on the
-claims of Stet's CSV reader, and are about calls that return, so they don't rule out a panic. Nor do
-they show that the file itself is complete: one that was cut short may load with fewer slabs or
-flaws.
+All of these have the same limits:
+- They trust the file. One that was cut short may load with fewer slabs or flaws.
+- They take a block's slabs to share their bottom left corner, as seen from the front. A slab that has
+  lost its left or bottom edge has to be measured from where that corner was, both for the file and for
+  cutting. Mark the missing part as a flaw, along with any trim that the broken edge needs.
+- A panel may touch a flaw or the trim, with no room left there for the saw.
+- They don't cover reading the keys, or the last step onto the screen: wrapping the text, laying it
+  out and drawing the pictures. Those are only tested.
+- They don't rule out a panic, and they rely on the claims of Stet's CSV reader.
 
 ## What's only tested
 - That a good file is accepted, that its separator is guessed, and that blocks keep the file's order.
@@ -161,8 +166,10 @@ flaws.
   a block.
 - Reading the typed fields, the keys, the selection, scrolling and jumping.
 - That `r` takes a good file, that no other key does, that it isn't typed into a field, and that it
-  doesn't end the program. Where it leaves the selection and the scrolling, and what it says.
-- The heading's count, "only 7 of 12" and "and 9 more", and that measurements don't break in a range.
+  doesn't end the program. Which block it leaves open or selected, where it leaves the scrolling, and
+  what it says.
+- The heading's count, "only 7 of 12" and "and 9 more", and that a plan's measurements don't break in
+  a range.
 - That a plan's panels are all drawn, with their numbers, and unlike their neighbours.
 - Turning millimetres into cells, and the layout: that each slab and measurement reaches the screen,
   with each picture under its own caption. The same goes for the list's rows and all other wording.
