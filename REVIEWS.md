@@ -48,3 +48,57 @@ README.md or NOTES.md allows each of these, but they could hurt. The worst is fi
 7. **`2m x 1m` is taken as 2 × 1 mm,** and blocks are listed as suitable. Only the order's panel shows it.
 8. **Typing can freeze the screen on pitted stock.** With 500 slabs of 1,000 pits each and a quantity of
    999, the `3` of `600x300` took 8.5 s, since 600 × 3 is planned on the way.
+
+## 2027-01-07, at 6a46444
+A second review, of the same code. One more small bug was found, in paging through the list. No wrong
+cut, lost order or panic was seen. The bug and the gaps above weren't tried again.
+
+### What I tried
+All of it was in the built program, on a terminal.
+- Lists longer than the screen, with long names and rows of one and two lines, at 44 to 80 columns.
+- Every printable ASCII key, in the list and in an open block. Clicks, the wheel, unused function keys,
+  a resize after a jump, Ctrl-Z and `fg`, Ctrl-C, signals, a closed terminal, no terminal, and NO_COLOR.
+- Pictures of pairs of unequal slabs, tall slabs, slabs that are all trim, and panels between cracks.
+- Latin-1 and UTF-16 files, ditto marks with CR line ends, and the line that's named for a mistake
+  after blank lines and cells of several lines.
+- 100,000 blocks, 2,000 slabs of 30 flaws, and slabs with a grid of cracks, where no key took half a
+  second. Memory didn't grow over 300 rereads.
+
+### Bug: Page Down skips the blocks that come closest to filling the order
+This writes 40 blocks, of which the first 16 have eight slabs and the others six:
+
+    echo block,stone,slab,length,height,veins,trim,flaws > stock.csv
+    for b in $(seq 40); do for n in $(seq $((b <= 16 ? 8 : 6))); do
+      printf 'CA-2026-%03d,Calacatta Borghini,%d,3000,1800,horizontal,30,\n' $b $n
+    done; done >> stock.csv
+
+At 80 × 24, type `m1200x600`, Tab, `16`. Blocks 001 to 016 fill the order and the screen. The others
+fall short, and take two lines each. Press Page Down, which selects 016, and then Page Down again.
+
+- **Should be:** a page that goes on from 016 or 017, as it does when every row has one line. Someone
+  who pages through a list expects to see all of it.
+- **Is:** 024 to 031. Blocks 017 to 023 are on no page, and only the scrollbar hints at the gap. Short
+  blocks are listed most first, so those that are skipped are the best of them. Down does reach them.
+
+### For the owner to decide
+These follow on from the eight above, with the worst first. Rows are as there, and the screen is 80 × 24.
+
+9. **A slab that's recorded on its side is sold as half of a mirrored pair.** With
+   `A,1,3000,1800,horizontal,30,` and `A,2,1800,3000,vertical,30,`, the keys `mvv1200x600` offer 1+2,
+   lying flat in both. The veins run along one half and across the other. The notes take a block's
+   slabs to stand alike, and nothing warns when neighbours' veins say that they don't.
+10. **Typing a quantity can scroll every suitable block out of sight.** The selection stays on the
+    file's first block, though nobody chose it. Take 30 blocks of flawless 3000 × 1800 slabs with a trim
+    of 30: one slab in the first, three in each of the last four, and two in the rest. After
+    `1200x600`, Tab, `12`, the heading says "Suitable: 4 of 30 blocks", but all 16 rows in view fall
+    short, and Enter opens the worst block.
+11. **Long names can leave a row with no name or slab to go by.** Blocks `Cava Gioia 2026 lot 17` and
+    `Cava Gioia 2026 lot 18`, of `Calacatta Borghini Extra Select`, each have flawless slabs 101 to 112
+    of that size. For `m2400x900`, both rows read "Cava Gioia 2026 lot…", and their suitable pairs are
+    just "and 11 more". At 60 columns, a plan's column is lost altogether, and with it "only 6 of 7".
+12. **A panel that's larger than a cell can be missing from its picture.** NOTES.md warns only of smaller
+    ones. `A,1,3000,1800,horizontal,30,0 0 3000 700; 0 1000 3000 800` gives `2400x300`, with the right
+    numbers, but is drawn as solid flaw, with no panel or usable stone. A cell there is 86 × 172 mm.
+13. **Two slips in the file are hard to find.** A line of nothing but spaces refuses the file, as "a row
+    has a different number of cells than the header". One Latin-1 letter gives "it isn't UTF-8 text",
+    with no line.
