@@ -133,3 +133,17 @@ test "a long mistake doesn't push the stock off the screen" {
   expect screen[20].starts_with(warning + "line 36:") and screen[13].starts_with("PA-402")
   expect screen[23].ends_with("q quit")
 }
+
+test "a name in the wrong case is a mistake at r too, until it's mended" {
+  stock = "block,slab,length,height,veins,trim,flaws\nCA-1,1,3000,1800,horizontal,30,\n"
+  cracked = ",1,3000,1800,horizontal,30,1500 0 40 1800\n"
+  var running = started("2400x900", stock)
+  save(stock + "ca-1" + cracked)
+  refused = running.press("r")
+  expect lines(refused).join(" ").contains(warning + `line 3: block "ca-1"`)
+  expect heading(refused).contains("Suitable: 1 of 1 block")
+
+  save(stock + "ca-2" + cracked)
+  mended = running.press("r")
+  expect heading(mended).contains("Suitable: 1 of 2 blocks") and not mended.text().contains(warning)
+}

@@ -222,3 +222,9 @@ test "no character that can't be seen splits a block" {
 test "names that can be told apart are different blocks" {
   expect parse(two_rows("A 1", each("a 1", "A1", "A-1", "Á 1", "A ¹", "A 01"))).size == 2
 }
+
+test "a name in the wrong case doesn't start another block" {
+  cracked = "ca-1,{each(1, 2)},3000,1800,horizontal,30,1500 0 40 1800\n"
+  expect complaint(header + "CA-1,1,3000,1800,horizontal,30,\n" + cracked)
+    == `3: block "ca-1" differs from "CA-1" above only in upper and lower case`
+}
