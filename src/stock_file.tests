@@ -228,3 +228,25 @@ test "a name in the wrong case doesn't start another block" {
   expect complaint(header + "CA-1,1,3000,1800,horizontal,30,\n" + cracked)
     == `3: block "ca-1" differs from "CA-1" above only in upper and lower case`
 }
+
+// The claims cover only A to Z.
+test "no letter's case splits a block" {
+  for code in 0..=0x1ffff {
+    capital = Char.of(u32(code)) else continue
+    small = unicode.lower_char(capital)
+    if small == capital or unicode.upper_char(small) != capital { continue }
+    expect complaint(two_rows("A{capital}1", "A{small}1")).starts_with("3: block ")
+  }
+}
+
+test "nor does its case together with a slip that can't be seen" {
+  (first, second) = each(
+    ("CA 1", "ca  1"),
+    ("É", "e\u{301}"),
+    ("J\u{30c}", "\u{1f0}"),
+    ("\u{3aa}\u{301}", "\u{390}"),
+  )
+  expect complaint(two_rows(first, second))
+    == "3: block \"{second}\" differs from \"{first}\" above only in case, and in spacing or "
+      + "hidden characters"
+}

@@ -78,7 +78,7 @@ pub spec fn Row.is_for(self, name: [u8], stone: [u8], slab: Slab) -> Bool {
 }
 
 // Whether each row is a slab of the block that it names, each slab is from such a row, and no block
-// is split in two.
+// is split in two, even by a name in the wrong case.
 pub spec fn is_stock_of(blocks: [Block], rows: [Row]) -> Bool {
   every row in rows {
     row.is_blank() or any block in blocks {
@@ -91,7 +91,9 @@ pub spec fn is_stock_of(blocks: [Block], rows: [Row]) -> Bool {
       }
     }
     and every later in 0..blocks.size {
-      every earlier in 0..later { blocks[earlier].name != blocks[later].name }
+      every earlier in 0..later {
+        blocks[earlier].name.lower_ascii() != blocks[later].name.lower_ascii()
+      }
     }
 }
 
