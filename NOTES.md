@@ -30,6 +30,7 @@
 14. Pressing `r` never loses the order that I typed, never changes the stock file, and never closes
     the program.
 15. A slab that's marked spare can still be sold, for this size, once the plan has been cut.
+16. Two block names that differ only in the case of A to Z never load as two blocks.
 
 ## Other rules that a user would notice
 - Sizes are millimetres only. `m` is a command, so `2m x 1m` is an order for 2 by 1 mm.
@@ -80,9 +81,9 @@
   that it was measured on.
 - In a picture, a flaw takes every cell that it touches, and so may hide a panel smaller than a cell.
   Any other cell is highlighted if some of its stone is usable.
-- Block names are compared exactly, apart from spaces at their ends, so `a1` and `A1` never pair.
-  Nor do look-alike letters of two alphabets. The file is refused if two names differ only in their
-  kind or number of spaces, in invisible characters, or in how an accent was typed.
+- Block names are compared exactly, apart from spaces at their ends, so look-alike letters of two
+  alphabets never pair. The file is refused if two names differ only in case, in their kind or number
+  of spaces, in invisible characters, or in how an accent was typed.
 - The stock file may be separated by commas, semicolons, tabs or bars. It's refused for an unknown
   column, a slab number that's repeated in a block, a block with two stones, or a flaw that has no
   area or reaches outside its slab.

@@ -90,6 +90,11 @@ If the file has a mistake, the program names its line and doesn't start. But the
 optional, so a file that was cut short in its last row may still load, and a panel may then be
 proposed across a flaw that was lost.
 
+It's a mistake for two blocks' names to differ only in upper and lower case, as `CA-1` and `ca-1` do.
+That covers A to Z, and every other letter that Unicode gives one capital and one small form, such as
+É and é, or those of Greek and Cyrillic. It doesn't cover ß and SS, or the Turkish pairs İ and i, and
+I and ı.
+
 After the file has been edited, press `r`. The order stays as it was typed, the selected or open
 block is found again by its name, and the screen says, for example, "Stock read again: 8 blocks, 34
 slabs". If the file is missing or has a mistake, the program goes on with the old stock, and a warning
@@ -99,6 +104,7 @@ gives the reason until `r` succeeds.
 For any stock file that's accepted:
 - Each row that isn't blank becomes a slab of the block that it names, with its own number, size,
   trim, veins and face. There are no other slabs, and rows with exactly the same name make one block.
+- No two blocks' names differ only in the case of A to Z. Other letters are only tested.
 - A slab has just the flaws that its row lists. Each is at its place in the stone, whichever face it
   was measured on.
 - No column is missing, repeated or unknown, and no row has a cell too few or too many.

@@ -19,10 +19,11 @@ data PartialBlock { stone: Text, slabs: Map<SlabNumber, Slab> = Map() }
 
 type PartialStock {
   blocks: Map<Text, PartialBlock> = Map(),
-  names_by_look: Map<Text, Text> = Map(),
+  names_by_key: Map<Text, Text> = Map(),
   rows: ProofOnly<List<Row>> = proof_only([]),  // those that have been read
 }
   claim holds_rows(@blocks, @rows)
+  claim every name, _ in @blocks { @names_by_key.get(key_of(name)) == name }
 
 // Whether the blocks hold just the slabs that the rows describe.
 spec fn holds_rows(blocks: Map<Text, PartialBlock>, rows: [Row]) -> Bool {
@@ -109,7 +110,26 @@ fn next_row(edit reader: csv.Reader) -> Bool {
 }
 
 fn PartialStock.finished(self) -> List<Block> {
-  claim is_stock_of(result, @rows)
+  claim is_stock_of(result, @rows) by {
+    prove every block in result { @names_by_key.get(key_of(block.name)) == block.name }
+    prove every later in 0..result.size {
+      every earlier in 0..later { result[earlier].name != result[later].name }
+    }
+
+    prove every one in result {
+      every other in result {
+        if one.name.lower_ascii() == other.name.lower_ascii() {
+          key_of(one.name) == key_of(other.name)
+        }
+      }
+    }
+
+    prove every later in 0..result.size {
+      every earlier in 0..later {
+        result[earlier].name.lower_ascii() != result[later].name.lower_ascii()
+      }
+    }
+  }
 
   @blocks.map((name, partial) => Block {
     name,
@@ -141,7 +161,7 @@ fn PartialStock.add_row(edit self, reader: csv.Reader) {
   }
 
   name = read_name(reader, "block")
-  check_name(edit @names_by_look, name, reader)
+  check_name(edit @names_by_key, name, reader)
   stone = read_name(reader, "stone")
   slab = read_slab(reader)
 
@@ -158,17 +178,28 @@ fn PartialStock.add_row(edit self, reader: csv.Reader) {
   @rows = proof_only(@rows + [row_at(reader)])
 }
 
-// Two names that look the same would split a block, with nothing on the screen to show why.
-fn check_name(edit names_by_look: Map<Text, Text>, name: Str, reader: csv.Reader) {
-  look = look_of(name)
-  if look.is_empty() { fail mistake(reader, "the block has no name") }
-  earlier = names_by_look.get_or_insert(look, name)
+// Two names that read the same would split a block, with little on the screen to show why.
+fn check_name(edit names_by_key: Map<Text, Text>, name: Str, reader: csv.Reader) {
+  claim if succeeds { names_by_key.get(key_of(name)) == name }
+  claim every key, earlier in old names_by_key { names_by_key.get(key) == earlier }
+
+  key = key_of(name)
+  if key.is_empty() { fail mistake(reader, "the block has no name") }
+  earlier = names_by_key.get_or_insert(key, name)
   if earlier != name {
-    fail mistake(
-      reader,
-      "block \"{name}\" differs from \"{earlier}\" above only in spacing or hidden characters",
-    )
+    slip = difference(name, earlier)
+    fail mistake(reader, "block \"{name}\" differs from \"{earlier}\" above only in {slip}")
   }
+}
+
+// Folding covers A to Z too, but lowering them first lets that be proved without Unicode's tables.
+fn key_of(name: Str) -> Text { unicode.fold_simple(look_of(name.lower_ascii())) }
+
+// Says what sets apart two names that have the same key.
+fn difference(name: Str, other: Str) -> Str {
+  if look_of(name) == look_of(other) { return "spacing or hidden characters" }
+  if unicode.equals_no_case(name, other) { return "upper and lower case" }
+  "case, and in spacing or hidden characters"
 }
 
 // Returns what a reader sees of a name: its words, however their accents were typed.
@@ -178,7 +209,7 @@ fn look_of(name: Str) -> Text {
     if not unicode.is_default_ignorable(character) { visible.push_char(character) }
   }
 
-  unicode.nfc(unicode.words(visible).join(" "))
+  unicode.nfd(unicode.words(visible).join(" "))
 }
 
 // Two stray quotes, such as ditto marks, make one cell of all that's between them. In any other

@@ -16,10 +16,10 @@ test "a row becomes a slab" {
 }
 
 test "rows are gathered by block, and put in sawing order" {
-  rows = ["B,10", "A,2", "B,9", "b,11", "A,1"].map(start => "{start},9,9,vertical,0,\n")
+  rows = ["B,10", "A,2", "B,9", "C,11", "A,1"].map(start => "{start},9,9,vertical,0,\n")
   numbers = parse(header + rows.join(""))
     .map(block => { "{block.name}{block.slabs.map(slab => slab.number)}" })
-  expect numbers == ["B[9, 10]", "A[1, 2]", "b[11]"]
+  expect numbers == ["B[9, 10]", "A[1, 2]", "C[11]"]
 }
 
 test "a spreadsheet's habits are accepted" {
@@ -220,7 +220,8 @@ test "no character that can't be seen splits a block" {
 }
 
 test "names that can be told apart are different blocks" {
-  expect parse(two_rows("A 1", each("a 1", "A1", "A-1", "Á 1", "A ¹", "A 01"))).size == 2
+  expect parse(two_rows("A 1", each("A1", "A-1", "Á 1", "A ¹", "A 01"))).size == 2
+  expect parse(two_rows("Maße", "Masse")).size == 2
 }
 
 test "a name in the wrong case doesn't start another block" {
