@@ -67,6 +67,11 @@ spec fn is_listing(matches: [Match], blocks: [Block], order: Order?) -> Bool {
   }
 }
 
+// Whether a listed block gives too few. Until there's an order, none does.
+spec fn is_short(found: Match, form: Form) -> Bool {
+  form.order() is some(order) and order.quantity > 1 and given_by(found.plan) < order.quantity
+}
+
 // Until there's an order, every block is listed, with no offers.
 fn matches_for(blocks: [Block], form: Form) -> List<Match> {
   if form.order() is some(order) {
@@ -114,6 +119,22 @@ pub fn App.set_form(edit self, form: Form) {
   // The open block is the selected one whenever it's listed.
   claim every found in @matches.value {
     if @opened?.block == found.block { @matches.value.get(@selected)?.block == found.block }
+  }
+
+  // With the list showing, the selection stays on a block that isn't short, or else goes to the
+  // top.
+  claim if @opened is none {
+    before = (old @matches).value.get(old @selected)?.block
+    if any found in @matches.value { found.block == before and not is_short(found, form) } {
+      @matches.value.get(@selected)?.block == before
+    } else {
+      @selected == 0
+    }
+  }
+
+  // The harm that must never happen: Enter opens a short block, though another fills the order.
+  claim if @opened is none and any found in @matches.value { not is_short(found, form) } {
+    @matches.value.get(@selected) is some(chosen) and not is_short(chosen, form)
   }
 
   selected_block = @opened?.block else @matches.value.get(@selected)?.block
