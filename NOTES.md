@@ -66,6 +66,8 @@
   low, as seen from the front.
 - Any character that isn't a command goes into the current field, so a stray one makes it invalid.
 - Until the order is complete and valid, every block is listed, and none is called suitable.
+- When the order changes with the list showing, the selection stays on its block if that fills the new
+  order, or the order isn't complete and valid. Otherwise it goes to the first row.
 - An open block shows its suitable slabs or pairs first, and then the others with a reason. It stays
   open while the order is changed, and Escape returns to its row if it's listed.
 - A plan's panels are numbered from 1, and a pair's halves share a number. Their measurements never

@@ -146,6 +146,9 @@ For any order:
   the named edge, marks just that panel, and it's good in the slab that's named.
 - A pair is captioned and drawn from the earlier slab's back and the later one's front.
 - The list and the open block are never left over from an earlier order, or an earlier stock.
+- When the order changes with the list showing, the selection stays on its block if that fills the new
+  order, or there's no valid order, and otherwise goes to the first row. So that change never leaves a
+  short block selected while another fills the order. Scrolling that row into view is only tested.
 
 For reading the stock again:
 - It writes to no file.
@@ -170,7 +173,7 @@ All of these have the same limits:
   and words of each complaint.
 - That a stray quote can't join two rows into one, and that a hidden character in a name can't split
   a block.
-- Reading the typed fields, the keys, the selection, scrolling and jumping.
+- Reading the typed fields, the keys, moving the selection, scrolling and jumping.
 - That `r` takes a good file, that no other key does, that it isn't typed into a field, and that it
   doesn't end the program. Which block it leaves open or selected, where it leaves the scrolling, and
   what it says.

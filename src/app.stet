@@ -1,7 +1,7 @@
 // The state of the interface, and what the salesperson can do to it.
 import ./form { Field, Form }
 import ./order { Order }
-import ./plan { given_by, is_plan_list, listed_plan, planned_blocks }
+import ./plan { falls_short, given_by, is_plan_list, listed_plan, planned_blocks }
 import ./plan_survey {
   an_open_block_is_safe_to_cut, each_panel_is_shown, is_opened, is_safe_to_cut, panels_shown,
   survey_plan,
@@ -111,8 +111,7 @@ pub fn App.new(take blocks: List<Block>) -> App {
   App { blocks: Frozen.of(blocks), form: Form {}, matches }
 }
 
-// The selection stays on its block, if that's still listed. An open block stays open even if it
-// isn't, and shows why.
+// An open block stays open even if it's no longer listed, and shows why.
 pub fn App.set_form(edit self, form: Form) {
   claim @form == form
 
@@ -140,7 +139,11 @@ pub fn App.set_form(edit self, form: Form) {
   selected_block = @opened?.block else @matches.value.get(@selected)?.block
   @form = form
   @matches = Frozen.of(matches_for(@blocks.value, form))
-  @selected = @matches.value.find_where(found => found.block == selected_block) else 0
+  order = form.order()
+  @selected = @matches.value.find_where(found => {
+    found.block == selected_block
+      and (@opened is not none or not (order is some(wanted) and falls_short(found, wanted)))
+  }) else 0
   if @opened?.block is some(block) {
     @opened = Frozen.of(open_block(@blocks.value, @matches.value, block, form))
   }
