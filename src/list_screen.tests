@@ -98,3 +98,90 @@ test "a long name doesn't push the shortfall out of an open block's title" {
   expect lines(open)
     .any(line => line.contains("Block Cava Gioia") and line.contains(": only 6 of 7"))
 }
+
+// A block of plain slabs, with names of any width and slab numbers of any length.
+data Lot { letters: Letters, letter: Letter, stone: Letters, slabs: SlabCount, digits: Digits }
+type Letters = Int where 0 <= it <= 45
+type SlabCount = Int where 2 <= it <= 14
+type Digits = Int where 1 <= it <= 19
+
+table Letter | text: Str {
+  narrow     | "n"
+  wide       | "石"
+  accented   | "e\u{301}"
+}
+
+type Columns = Int where 40 <= it <= 130
+type Quantity = Int where 1 <= it <= 60
+
+fn Lot.name(self, at: Int) -> Text { "L{at}-" + @letter.text.repeat(@letters) }
+fn Lot.first_number(self) -> Int { Int(10).pow(@digits - 1) }
+
+fn Lot.can_give(self, is_mirrored: Bool) -> Int {
+  4 * if is_mirrored { @slabs / 2 } else { @slabs }
+}
+
+fn stock_of(lots: [Lot]) -> Text {
+  header
+    + List
+      .filled_by(lots.size, at => {
+        lot = lots[at]
+        plain_block(lot.name(at), lot.slabs, "s".repeat(lot.stone), lot.first_number())
+      })
+      .join("")
+}
+
+fn order_keys(quantity: Int, is_mirrored: Bool) -> Text {
+  "\t{quantity}\t\t" + if is_mirrored { "m1200x600" } else { "1200x600" }
+}
+
+// Checks that the row names its first slab or pair, and names or counts each of the others.
+fn expect_stacks(row: Str, lot: Lot, quantity: Int, is_mirrored: Bool) {
+  first = lot.first_number()
+  stack = if is_mirrored { "{first}+{first + 1}" } else { "{first}" }
+  words = row.replace("+ ", "+").words().list()
+  at = words.find_last_where(word => word.trim_suffix(",") == stack)
+    else panic("{row} lacks {stack}")
+  stacks = if quantity == 1 {
+    lot.slabs - Int(is_mirrored)
+  } else {
+    min(quantity, lot.can_give(is_mirrored)).ceil_div(4)
+  }
+
+  named = (words.find("and") else words.size) - at
+  expect words[at + named..].join(" ")
+    == if named == stacks { "" } else { "and {stacks - named} more" }
+}
+
+test "at any width from 40 columns, a row has its answer, and its name is the last to give way" (
+  lots: [Lot; 3],
+  columns: Columns,
+  quantity: Quantity,
+  is_mirrored: Bool,
+) {
+  list = frame_of(stock_of(lots), order_keys(quantity, is_mirrored), (columns, 30))
+  expect rows(list).size == lots.size
+  for at, lot in lots {
+    row = rows(list).first_where(words => words.starts_with("L{at}-")) else panic("it isn't listed")
+    expect_stacks(row, lot, quantity, is_mirrored)
+    expect row.contains("only {lot.can_give(is_mirrored)} of {quantity}")
+      == (lot.can_give(is_mirrored) < quantity)
+
+    if not row.starts_with("{lot.name(at)} ") {
+      expect columns < 80 or tui.display_width(lot.name(at)) > 30
+      expect not ["Stone", "Slabs", "Largest"].any(title => list.text().contains(title))
+    }
+  }
+}
+
+test "at any width from 40 columns, an open block says if it's short" (
+  lot: Lot,
+  columns: Columns,
+  quantity: Quantity,
+  is_mirrored: Bool,
+) {
+  open = frame_of(stock_of([lot]), order_keys(quantity, is_mirrored) + "\r", (columns, 12))
+  title = lines(open).first_where(line => line.contains("Block L0-")) else panic("it isn't open")
+  expect title.contains("only {lot.can_give(is_mirrored)} of {quantity}")
+    == (lot.can_give(is_mirrored) < quantity)
+}
