@@ -31,6 +31,7 @@
     the program.
 15. A slab that's marked spare can still be sold, for this size, once the plan has been cut.
 16. Two block names that differ only in the case of A to Z never load as two blocks.
+17. A block that falls short never reads as one that fills the order.
 
 ## Other rules that a user would notice
 - Sizes are millimetres only. `m` is a command, so `2m x 1m` is an order for 2 by 1 mm.
@@ -78,7 +79,11 @@
   Otherwise, for a mirrored order, it has the reason of the first pair that it's in.
 - Spare pairs are alternatives, so three spare slabs in a row give either of two pairs, but not both.
 - Right and Left bring the next or previous slab or pair to the top left, even if it was in view.
-- The list cuts a name short after 20 columns. Slabs that don't fit in a row end like "and 9 more".
+- From 40 columns, each row of the list names its first slab or pair, and has any "only 7 of 8". Slabs
+  that don't fit end like "and 9 more". A row takes more lines if it needs them for that.
+- The list's columns are sized for all of its rows, and a stone's name is cut after 20 columns. Where
+  they don't fit, Stone is cut and then left out, then Largest goes, then Slabs, and a block's name is
+  cut last. From 80 columns, a name of up to 30 is always whole.
 - A pair shows the earlier slab's back beside the later one's front. A slab by itself shows the face
   that it was measured on.
 - In a picture, a flaw takes every cell that it touches, and so may hide a panel smaller than a cell.

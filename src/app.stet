@@ -1,4 +1,5 @@
 // The state of the interface, and what the salesperson can do to it.
+import ./block_table { Needs, needs_of }
 import ./form { Field, Form }
 import ./order { Order }
 import ./plan { falls_short, given_by, is_plan_list, listed_plan, planned_blocks }
@@ -20,6 +21,7 @@ pub type App {
   pub readonly blocks: Frozen<List<Block>>,
   pub readonly form: Form,
   pub readonly matches: Frozen<List<Match>>,
+  pub readonly needs: Needs,  // how wide the list's columns have to be for all of its rows
   pub readonly opened: Frozen<OpenBlock>? = none,
   pub readonly restocks: Size = 0,  // how many times the stock has been replaced
   pub selected: Size = 0,           // a position in `matches`
@@ -31,6 +33,7 @@ pub type App {
 
   // The list is never left over from an earlier order, or an earlier stock.
   claim @matches.value == matches_for(@blocks.value, @form)
+  claim @needs == needs_of(@blocks.value, @matches.value, @form.order())
 
   // It follows the rules, for the order that's in the form.
   claim is_listing(@matches.value, @blocks.value, @form.order())
@@ -108,7 +111,8 @@ pub fn App.new(take blocks: List<Block>) -> App {
   claim result.blocks.value == blocks
 
   matches = Frozen.of(matches_for(blocks, Form {}))
-  App { blocks: Frozen.of(blocks), form: Form {}, matches }
+  needs = needs_of(blocks, matches.value, Form {}.order())
+  App { blocks: Frozen.of(blocks), form: Form {}, matches, needs }
 }
 
 // An open block stays open even if it's no longer listed, and shows why.
@@ -140,6 +144,7 @@ pub fn App.set_form(edit self, form: Form) {
   @form = form
   @matches = Frozen.of(matches_for(@blocks.value, form))
   order = form.order()
+  @needs = needs_of(@blocks.value, @matches.value, order)
   @selected = @matches.value.find_where(found => {
     found.block == selected_block
       and (@opened is not none or not (order is some(wanted) and falls_short(found, wanted)))
@@ -174,6 +179,7 @@ pub fn App.restock(edit self, take blocks: List<Block>) {
   @blocks = Frozen.of(blocks)
   @restocks += 1
   @matches = Frozen.of(matches_for(@blocks.value, @form))
+  @needs = needs_of(@blocks.value, @matches.value, @form.order())
   @selected = @matches.value.find_where(found => found.block == current) else 0
   @opened = if @opened is not none and current is some(block) {
     Frozen.of(open_block(@blocks.value, @matches.value, block, @form))

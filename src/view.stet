@@ -2,10 +2,11 @@
 import extra/term_ui as ui
 import extra/tui { Run, Style }
 import ./app { App }
+import ./block_table { Column, Widths, answer_lines }
 import ./block_view
 import ./form { Field, Form, next_direction }
 import ./order { Order, usual_quantity, usual_saw }
-import ./plan { falls_short, total }
+import ./plan { falls_short }
 import ./reread { read_again }
 import ./search { Match }
 import ./stock { Block }
@@ -150,48 +151,39 @@ fn block_list(edit app: App) {
       return ui.text("No block can fill this order. Try a smaller size, or other veins.")
     }
 
-    offers_title = order.map(wording.offers_title) else ""
-    columns = [
-      ui.TableColumn { title: "Block", width: :at_most(20) },
-      ui.TableColumn { title: "Stone", width: :at_most(20) },
-      ui.TableColumn { title: "Slabs", width: :fit },
-      ui.TableColumn { title: "Largest", width: :fit },
-      ui.TableColumn { title: offers_title },
-    ]
-    app.selected = ui.table_list(
-      "blocks",
-      columns,
-      app.matches.size,
-      app.selected,
-      (row, column) => {
-        found = app.matches.value[row]
-        block_cell(app.blocks.value[found.block], found, order, column)
-      },
-    )
+    ui.with_size((columns, _) => table(edit app, columns))
   })
 }
 
-fn block_cell(block: Block, found: Match, order: Order?, column: Size) {
-  match column {
-    0 => ui.label(block.name)
-    1 => ui.label(block.stone)
-    2 => ui.label("{block.slabs.size}")
-    3 => ui.label(wording.largest_size(block))
-    else => if order is some(wanted) {
-      ui.with_size(height: :fit, (columns, _) => offers_cell(block, found, wanted, columns))
-    }
-  }
+fn table(edit app: App, columns: Size) {
+  order = app.form.order()
+  widths = app.needs.fitted(columns - 1)  // The last column is the scrollbar's.
+  shown = Column.all.filter(column => widths.of_column(column) > 0)
+  titles = shown.map(column => column.title(order))
+  app.selected = ui.table_list(
+    "blocks",
+    List.filled_by(shown.size, at => ui.TableColumn {
+      title: titles[at],
+      width: :fixed(widths.of_column(shown[at])),
+    }),
+    app.matches.size,
+    app.selected,
+    (row, at) => {
+      found = app.matches.value[row]
+      block_cell(app.blocks.value[found.block], found, order, shown[at], widths)
+    },
+  )
 }
 
-fn offers_cell(block: Block, found: Match, order: Order, columns: Size) {
-  stacks = found.offers.map(offer => offer.stack) + found.plan.map(share => share.stack)
-  if not falls_short(found, order) { return ui.label(wording.stack_list(stacks, block, columns)) }
-
-  mark = wording.shortfall(total(found.plan), order)
-  beside = wording.stack_list(stacks, block, columns - mark.size - 2)
-  if not beside.starts_with("and") { return ui.label("{mark}: {beside}", short) }
-
-  // There's no room to name a slab beside the mark, so the row takes another line.
-  ui.text(mark, short)
-  ui.label(wording.stack_list(stacks, block, columns), short)
+fn block_cell(block: Block, found: Match, order: Order?, column: Column, widths: Widths) {
+  match column {
+    :name => ui.label(block.name)
+    :stone => ui.label(block.stone)
+    :slabs => ui.label("{block.slabs.size}")
+    :largest => ui.label(wording.largest_size(block))
+    :answer => {
+      style = if order is some(wanted) and falls_short(found, wanted) { short } else { Style {} }
+      for line in answer_lines(block, found, order, widths.answer) { ui.label(line, style) }
+    }
+  }
 }

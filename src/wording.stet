@@ -33,14 +33,17 @@ pub fn stack_numbers(stack: Stack, block: Block) -> Text {
   stack.slabs(block).map(slab => "{slab.number}").join("+")
 }
 
-// Names as many as fit in these columns, and counts the rest, as in "1, 2, 3 and 9 more".
-pub fn stack_list(stacks: [Stack], block: Block, columns: Int) -> Text {
-  var names = "", best = "and {stacks.size} more"
+pub fn more(count: Int) -> Text { "and {count} more" }
+
+// Names as many as fit in these columns, and counts the rest, as in "1, 2, 3 and 9 more". It's none
+// if there's no room to name the first.
+pub fn stack_list(stacks: [Stack], block: Block, columns: Int) -> Text? {
+  var names = "", best: Text? = none
   for at, stack in stacks {
     if at > 0 { names.add(", ") }
     names.add(stack_numbers(stack, block))
     if names.size > columns { return best }
-    shortened = "{names} and {stacks.size - at - 1} more"
+    shortened = "{names} {more(stacks.size - at - 1)}"
     if shortened.size <= columns { best = shortened }
   }
 
