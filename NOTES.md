@@ -84,6 +84,7 @@
 - The list's columns are sized for all of its rows, and a stone's name is cut after 20 columns. Where
   they don't fit, Stone is cut and then left out, then Largest goes, then Slabs, and a block's name is
   cut last. From 80 columns, a name of up to 30 is always whole.
+- An open block that falls short says so in its title, where the stone and then the name give way.
 - A pair shows the earlier slab's back beside the later one's front. A slab by itself shows the face
   that it was measured on.
 - In a picture, a flaw takes every cell that it touches, and so may hide a panel smaller than a cell.

@@ -149,6 +149,7 @@ pub fn App.set_form(edit self, form: Form) {
     found.block == selected_block
       and (@opened is not none or not (order is some(wanted) and falls_short(found, wanted)))
   }) else 0
+
   if @opened?.block is some(block) {
     @opened = Frozen.of(open_block(@blocks.value, @matches.value, block, form))
   }

@@ -32,7 +32,8 @@ pub fn Widths.of_column(self, column: Column) -> Int {
   }
 }
 
-// An answer needs `wanted.answer` to keep its slabs on one line, and can wrap down to `least_answer`.
+// An answer needs `wanted.answer` to keep its slabs on one line, and can wrap down to
+// `least_answer`.
 pub data Needs { wanted: Widths, least_answer: Int }
 
 const widest_stone = 20
@@ -81,7 +82,10 @@ pub fn Needs.fitted(self, room: Int) -> Widths {
     return Widths { name, stone: cut_stone, slabs, largest, answer: beside_largest - cut_stone - 1 }
   }
 
-  if beside_largest >= answer { return Widths { name, slabs, largest, answer: beside_largest } }
+  if beside_largest >= answer {
+    return Widths { name, slabs, largest, answer: beside_largest }
+  }
+
   if beside_slabs >= answer { return Widths { name, slabs, answer: beside_slabs } }
   if beside_name >= @least_answer { return Widths { name, answer: beside_name } }
 
@@ -98,8 +102,8 @@ fn mark_of(found: Match, order: Order?) -> Text? {
   if falls_short(found, wanted) { wording.shortfall(total(found.plan), wanted) } else { none }
 }
 
-// Takes as many lines as it needs to give any shortfall, name the first slab or pair, and account for
-// the others. It has none until there's an order.
+// Takes as many lines as it needs to give any shortfall, name the first slab or pair, and account
+// for the others. It has none until there's an order.
 pub fn answer_lines(block: Block, found: Match, order: Order?, columns: Int) -> List<Text> {
   stacks = stacks_of(found)
   mark = mark_of(found, order) else return stack_lines(stacks, block, columns)
@@ -116,7 +120,10 @@ fn stack_lines(stacks: [Stack], block: Block, columns: Int) -> List<Text> {
 
   // A pair's two numbers may be too long for one line.
   var lines: List<Text> = [first]
-  if first.size > columns and first.cut('+') is (earlier, some(later)) { lines = ["{earlier}+", later] }
+  if first.size > columns and first.cut('+') is (earlier, some(later)) {
+    lines = ["{earlier}+", later]
+  }
+
   if stacks.size > 1 { lines.push(wording.more(stacks.size - 1)) }
   lines
 }

@@ -17,6 +17,9 @@ const columns_for_two = 76
 // A title, the verdict, and a blank row under the picture.
 const caption_rows = 3
 
+// A panel's title has a corner and a space on each side.
+const around_title = 4
+
 // Whether one of the findings has this outcome, and is shown by this face of this slab.
 spec fn is_found(
   block: Block,
@@ -58,10 +61,13 @@ pub fn show(block: Block, findings: [Finding], order: Order?) {
     is_found(block, findings, slab, face, outcome)
   }
 
-  ui.panel(wording.block_title(block, findings, order), height: :fill, padding: (1, 0), () => {
-    shows_pairs = order?.is_mirrored else false
-    ui.with_size((columns, rows) => gallery(block, findings, shows_pairs, columns, rows))
-    legend()
+  ui.with_size((width, _) => {
+    title = wording.block_title(block, findings, order, width - around_title)
+    ui.panel(title, height: :fill, padding: (1, 0), () => {
+      shows_pairs = order?.is_mirrored else false
+      ui.with_size((columns, rows) => gallery(block, findings, shows_pairs, columns, rows))
+      legend()
+    })
   })
 }
 

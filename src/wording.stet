@@ -1,4 +1,5 @@
 // How orders, blocks and slabs are put into words.
+import extra/tui
 import ./order { Order }
 import ./search { Stack }
 import ./stock { Block, Slab }
@@ -60,10 +61,10 @@ pub fn largest_size(block: Block) -> Text {
   "{slab.length} × {slab.height}"
 }
 
-pub fn block_title(block: Block, findings: [Finding], order: Order?) -> Text {
+pub fn block_title(block: Block, findings: [Finding], order: Order?, columns: Int) -> Text {
   name = if block.stone.is_empty() { block.name } else { "{block.name}, {block.stone}" }
   if order is some(wanted) and wanted.needs_plan() {
-    return "Block {name}: {plan_summary(findings, wanted)}"
+    return plan_title("Block {name}", findings, wanted, columns)
   }
 
   suitable = findings.count(finding => finding.outcome is :fits(_, _))
@@ -76,8 +77,10 @@ pub fn block_title(block: Block, findings: [Finding], order: Order?) -> Text {
   "Block {name}: {count}"
 }
 
-// Such as "12 panels from 4 slabs", or "only 7 of 8 pairs from 4 slabs".
-fn plan_summary(findings: [Finding], order: Order) -> Text {
+// Follows the name with "12 panels from 4 slabs", or "only 7 of 8 pairs from 4 slabs". A title
+// that's too long loses its end, so the name is cut where it would push a shortfall out of these
+// columns.
+fn plan_title(name: Str, findings: [Finding], order: Order, columns: Int) -> Text {
   var given = 0, slabs = 0
   for finding in findings {
     if finding.outcome is :planned(_, panels, _) {
@@ -87,9 +90,12 @@ fn plan_summary(findings: [Finding], order: Order) -> Text {
   }
 
   unit = if order.is_mirrored { "pairs" } else { "panels" }
-  if given == 0 { return "none of {order.quantity} {unit}" }
-  amount = if given < order.quantity { shortfall(given, order) } else { "{given}" }
-  "{amount} {unit} from {slabs.with_noun("slab", "slabs")}"
+  source = if given == 0 { "" } else { " from {slabs.with_noun("slab", "slabs")}" }
+  if given == order.quantity { return "{name}: {given} {unit}{source}" }
+
+  amount = if given == 0 { "none of {order.quantity}" } else { shortfall(given, order) }
+  room = max(columns - ": {amount}…".char_count(), 0)
+  "{tui.truncate(name, room)}: {amount} {unit}{source}"
 }
 
 // Breaks a panel's measurements to fit, at the comma and then at spaces. Left to itself, the widget
