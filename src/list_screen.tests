@@ -140,7 +140,8 @@ fn expect_stacks(row: Str, lot: Lot, quantity: Int, is_mirrored: Bool) {
   first = lot.first_number()
   stack = if is_mirrored { "{first}+{first + 1}" } else { "{first}" }
   words = row.replace("+ ", "+").words().list()
-  at = words.find_last_where(word => word.trim_suffix(",") == stack)
+  end = words.find("and") else words.size
+  at = words[..end].find_last_where(word => word.trim_suffix(",") == stack)
     else panic("{row} lacks {stack}")
   stacks = if quantity == 1 {
     lot.slabs - Int(is_mirrored)
@@ -148,9 +149,8 @@ fn expect_stacks(row: Str, lot: Lot, quantity: Int, is_mirrored: Bool) {
     min(quantity, lot.can_give(is_mirrored)).ceil_div(4)
   }
 
-  named = (words.find("and") else words.size) - at
-  expect words[at + named..].join(" ")
-    == if named == stacks { "" } else { "and {stacks - named} more" }
+  named = end - at
+  expect words[end..].join(" ") == if named == stacks { "" } else { "and {stacks - named} more" }
 }
 
 test "at any width from 40 columns, a row has its answer, and its name is the last to give way" (
