@@ -1,11 +1,13 @@
 // The list of blocks, from the keys to the screen.
 import extra/term_ui as ui
 import extra/tui { Frame }
-import ./session { frame_of }
+import ./session { Running, frame_of }
 
 const sample: Str = embed "../sample/quarry.csv"
 const header = "block,stone,slab,length,height,veins,trim,flaws\n"
 const down = "\x1b[B"
+const page_down = "\x1b[6~"
+const page_up = "\x1b[5~"
 const backspace = "\x7f"
 
 // The rows for a block of flawless slabs, each of which gives four panels of 1200x600.
@@ -184,4 +186,40 @@ test "at any width from 40 columns, an open block says if it's short" (
   title = lines(open).first_where(line => line.contains("Block L0-")) else panic("it isn't open")
   expect title.contains("only {lot.can_give(is_mirrored)} of {quantity}")
     == (lot.can_give(is_mirrored) < quantity)
+}
+
+// Presses the key until the selection stops, and returns the name of each block that was in view.
+fn seen_by_paging(edit running: Running, key: Str) -> Set<Text> {
+  var seen = Set<Text>(), frame = running.press("")
+  loop {
+    seen.extend(rows(frame).map(row => "{row.cut(' ').0}"))
+    before = selected(frame)
+    frame = running.press(key)
+    if selected(frame) == before { return seen }
+  }
+}
+
+// The first 16 fill an order for 16 pairs. The others fall short, and take two lines each.
+fn forty_blocks() -> Text {
+  blocks = List.filled_by(40, at => {
+    plain_block("CA-2026-{(at + 1).zero_pad(3)}", if at < 16 { 8 } else { 6 }, "Calacatta Borghini")
+  })
+
+  header + blocks.join("")
+}
+
+test "paging shows every block where the rows go from one line to two" {
+  var running = Running.new(forty_blocks())
+  _ = running.press("m1200x600\t16")
+  expect seen_by_paging(edit running, page_down).size == 40
+  expect selected(running.press("")) == "CA-2026-040"
+  expect seen_by_paging(edit running, page_up).size == 40
+  expect selected(running.press("")) == "CA-2026-001"
+}
+
+test "a page is as far as the rows that fit on the screen with the selected one" {
+  var running = Running.new(forty_blocks())
+  _ = running.press("m1200x600\t16")
+  stops = [page_down, page_down, page_down, page_up].map(key => selected(running.press(key)))
+  expect stops == ["CA-2026-016", "CA-2026-023", "CA-2026-030", "CA-2026-023"]
 }
