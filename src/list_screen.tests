@@ -223,3 +223,23 @@ test "a page is as far as the rows that fit on the screen with the selected one"
   stops = [page_down, page_down, page_down, page_up].map(key => selected(running.press(key)))
   expect stops == ["CA-2026-016", "CA-2026-023", "CA-2026-030", "CA-2026-023"]
 }
+
+// A run of blocks whose rows are alike, and so take the same number of lines.
+data Batch { lot: Lot, blocks: BatchSize }
+type BatchSize = Int where 4 <= it <= 12
+type ScreenRows = Int where 11 <= it <= 26
+type NarrowColumns = Int where 40 <= it <= 90
+
+test "paging either way shows every block, however many lines each takes" (
+  batches: [Batch; 3],
+  size: (NarrowColumns, ScreenRows),
+  quantity: Quantity,
+  is_mirrored: Bool,
+) {
+  set_time_limit(120s)
+  lots = batches.flat_map(batch => List.filled(batch.blocks, batch.lot))
+  var running = Running.new(stock_of(lots), size)
+  _ = running.press(order_keys(quantity, is_mirrored))
+  expect seen_by_paging(edit running, page_down).size == lots.size
+  expect seen_by_paging(edit running, page_up).size == lots.size
+}
