@@ -151,13 +151,26 @@ fn block_list(edit app: App) {
       return ui.text("No block can fill this order. Try a smaller size, or other veins.")
     }
 
-    ui.with_size((columns, _) => table(edit app, columns))
+    ui.with_size((columns, rows) => table(edit app, columns, rows))
   })
 }
 
-fn table(edit app: App, columns: Size) {
+fn table(edit app: App, columns: Size, rows: Size) {
   order = app.form.order()
   widths = app.needs.fitted(columns - 1)  // The last column is the scrollbar's.
+
+  // The widget would move by as many blocks as the last page had, which may not fit on the next.
+  ui.intercept_keys(event => {
+    step = match event {
+      :key(:page_down, :plain) => 1
+      :key(:page_up, :plain) => -1
+      else => return false
+    }
+
+    app.selected = page_away(app, step, widths, rows - 1)  // The first row has the titles.
+    true
+  })
+
   shown = Column.all.filter(column => widths.of_column(column) > 0)
   titles = shown.map(column => column.title(order))
   app.selected = ui.table_list(
@@ -173,6 +186,21 @@ fn table(edit app: App, columns: Size) {
       block_cell(app.blocks.value[found.block], found, order, shown[at], widths)
     },
   )
+}
+
+// Returns the furthest block in this direction that fits in these rows together with the selected
+// one, or else just the next. So when it's scrolled into view, so are all those on the way.
+fn page_away(app: App, step: Int, widths: Widths, rows: Int) -> Size {
+  var reached = app.selected, at: Int = app.selected, used = 0
+  while app.matches.value.get(at) is some(found) {
+    lines = answer_lines(app.blocks.value[found.block], found, app.form.order(), widths.answer)
+    used += max(lines.size, 1)
+    if used > rows and reached != app.selected { break }
+    reached = at
+    at += step
+  }
+
+  reached
 }
 
 fn block_cell(block: Block, found: Match, order: Order?, column: Column, widths: Widths) {
