@@ -1,10 +1,12 @@
 // Right and Left in an open block, from wherever scrolling has got to.
-import extra/tui { Frame }
+import extra/tui { Frame, Style }
 import ./session { Running, frame_of }
 
 const sample: Str = embed "../sample/quarry.csv"
 const right = "\x1b[C"
 const left = "\x1b[D"
+const down = "\x1b[B"
+const home = "\x1b[H"
 const end = "\x1b[F"
 const page_down = "\x1b[6~"
 
@@ -16,4 +18,143 @@ test "a blank row at the top isn't part of the slabs before it" {
   )
   top = frame_of(sample, keys, (80, 24)).text().lines()[5]
   expect top.cut_text("Slab").1 is some(rest) and "Slab{rest}".starts_with(title)
+}
+
+// What's inside the open block's border, above the legend. Blank stone is seen by its color, so
+// it's given a dot.
+fn view_of(frame: Frame) -> List<List<Char>> {
+  lines = frame.runs().map(runs => {
+    runs
+      .map(run => if run.style.background == Style {}.background {
+        run.text
+      } else {
+        run.text.replace(" ", ".")
+      })
+      .join("")
+  })
+
+  title = lines.find_where(line => line.starts_with("╭ Block")) else panic("no block is open")
+  legend = lines.find_where(line => line.contains("░░.trim") or line.contains("░░ trim"))
+    else panic("it has no legend")
+  lines[title + 1..legend].map(
+    line => copy line.replace("┃", " ").char_list()[2..frame.columns - 2]
+  )
+}
+
+// Splits a row into what's under each title, of which a wide screen has more than two.
+fn pages_in(row: [Char]) -> List<Text> {
+  count = 2 * max(row.size / 76, 1)
+  List.filled_by(
+    count,
+    at => row[at * (row.size / count)..].first_items(row.size / count)
+      .map(glyph => "{glyph}")
+      .join(""),
+  )
+}
+
+// Such as "3 back", for a pair's left page.
+fn name_in(page: Str) -> Text? {
+  [number, face, ..] =
+    (try page.cut_text("Slab ").1).replace(",", "").words().list() else return none
+  "{number} {face}"
+}
+
+// Every slab or pair in order, and for each row, the first of them that has anything in it.
+data Contents { names: List<Text> = [], firsts: List<Int?> = [] }
+
+fn contents_of(rows: [List<Char>]) -> Contents {
+  var contents = Contents {}, owners = List<Int>()
+  for row in rows {
+    pages = pages_in(row)
+    titles = pages.filter_map(page => name_in(page))
+    if not titles.is_empty() { owners.clear() }
+    for at, name in titles {
+      is_right_page = at > 0 and titles[at - 1].ends_with("back")
+      if not is_right_page { contents.names.push(name) }
+      owners.push(contents.names.size - 1)
+    }
+
+    contents.firsts.push(pages.find_where(page => not page.is_blank()).map(at => owners[at]))
+  }
+
+  contents
+}
+
+fn top_left_after(take running: Running, key: Str) -> Text? {
+  var tried = running
+  name_in(pages_in(view_of(tried.press(key))[0])[0])
+}
+
+// Scrolls through the block a row at a time, and tries both keys from each place.
+fn expect_jumps(stock: Str, keys: Str, size: (Int, Int)) {
+  var running = Running.new(stock, size)
+  last_view = view_of(running.press(keys + end))
+  var view = view_of(running.press(home))
+  var rows = copy view, landings = List<(Text?, Text?)>()
+  loop {
+    landings.push((top_left_after(running, left), top_left_after(running, right)))
+    if view == last_view { break }
+    view = view_of(running.press(down))
+    rows.push(view[view.size - 1])
+  }
+
+  Contents { names, firsts } = contents_of(rows)
+  for top, (after_left, after_right) in landings {
+    first = firsts[top..top + view.size].filter_map(seen => seen).min() else panic("it's all blank")
+    expect after_left == names[max(first - 1, 0)]
+    expect after_right == names[min(first + 1, names.size - 1)]
+  }
+}
+
+const header = "block,slab,length,height,veins,trim,flaws\n"
+
+// Slab 4 has far more panels than slab 3, and a taller picture. Only some have a trim to draw.
+test "the keys count from the first slab in view, even if that's on the right" {
+  set_time_limit(120s)
+  slabs = [
+    "900,600,horizontal,0", "900,600,horizontal,10", "900,300,horizontal,0",
+    "2800,1900,horizontal,10", "900,600,horizontal,0",
+  ]
+  stock = header + List.filled_by(slabs.size, at => "A,{at + 1},{slabs[at]},\n").join("")
+  expect_jumps(stock, "\r\t99\t\t800x250", (each(50, 80, 160), 20))
+}
+
+table Shape | cells: Str {
+  small     | "900,300"
+  tall      | "900,1500"
+  large     | "2500,1300"
+}
+
+table Trim | millimetres: Int {
+  bare     | 0
+  thin     | 10
+  broad    | 140
+}
+
+type Demand = no_order | one | many
+type Columns = Int where 40 <= it <= 170
+type Rows = Int where 17 <= it <= 22
+
+test "they count from the first slab or pair in view, for any slabs and any screen" (
+  slabs: [(Shape, Trim); 4],
+  demand: Demand,
+  is_mirrored: Bool,
+  size: (Columns, Rows),
+) {
+  set_time_limit(120s)
+  stock = header
+    + List
+      .filled_by(slabs.size, at => {
+        (shape, trim) = slabs[at]
+        "A,{at + 1},{shape.cells},horizontal,{trim.millimetres},\n"
+      })
+      .join("")
+
+  order = match demand {
+    :no_order => ""
+    :one => "800x250"
+    :many => "\t20\t\t800x250"
+  }
+
+  expect_jumps(stock, "\r" + (if is_mirrored { "m" } else { "" }) + order, size)
 }
