@@ -32,7 +32,7 @@
 15. A slab that's marked spare can still be sold, for this size, once the plan has been cut.
 16. Two block names that differ only in the case of A to Z never load as two blocks.
 17. A block that falls short never reads as one that fills the order.
-18. Paging through the list shows me every block.
+18. Paging through the list shows me every block, and Right and Left pass over no slab or pair.
 
 ## Other rules that a user would notice
 - Sizes are millimetres only. `m` is a command, so `2m x 1m` is an order for 2 by 1 mm.
@@ -80,6 +80,7 @@
   Otherwise, for a mirrored order, it has the reason of the first pair that it's in.
 - Spare pairs are alternatives, so three spare slabs in a row give either of two pairs, but not both.
 - Right and Left bring the next or previous slab or pair to the top left, even if it was in view.
+  They count from the first slab or pair of which anything can be seen. A blank row is part of none.
 - In the list, Page Down and Page Up select the furthest block that fits on the screen together with
   the selected one, or else the next.
 - From 40 columns, each row of the list names its first slab or pair, and has any "only 7 of 8". Slabs

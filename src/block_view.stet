@@ -7,6 +7,7 @@ import ./order { Lay, Order }
 import ./page { Page, pages_of, shows_face }
 import ./picture { Paint, Scale }
 import ./plan_survey { is_safe_to_cut }
+import ./scrolling { Place, Stroke }
 import ./stock { Block, Face, Slab }
 import ./survey { Finding, Outcome }
 import ./wording
@@ -19,6 +20,10 @@ const caption_rows = 3
 
 // A panel's title has a corner and a space on each side.
 const around_title = 4
+
+// The finding that Right or Left last brought to the top, which a shelf starts with, and the row
+// that's there now.
+type Position = (Size?, Place)
 
 // Whether one of the findings has this outcome, and is shown by this face of this slab.
 spec fn is_found(
@@ -77,26 +82,29 @@ fn gallery(block: Block, findings: [Finding], shows_pairs: Bool, columns: Size, 
   page_width = max(columns / pages_abreast - 1, 1)  // This leaves gaps, and room for a scrollbar.
   scale = picture.scale_to_fit(block.slabs, page_width, rows - rows_for_caption(findings, rows))
 
-  // The state is the finding that Right or Left last brought to the top. A shelf starts with it.
-  ui.with_state<Size?>("jump", "", none, try_decode<Size?>, encode_to<Size?>, (edit jumped_to) => {
-    shelves = Shelves.starting_one_at(jumped_to else 0, abreast)
-    count = shelves.holding(findings.size - 1) + 1
-    ui.scroll_list("slabs", count, position => {
-      end = min(shelves.start(position + 1), findings.size)
-      var pages = List<Page>()
-      for finding in findings[shelves.start(position)..end] {
-        pages.append(pages_of(block, finding))
-      }
+  start: Position = (none, (0, 0))
+  ui.with_state("slabs", "", start, try_decode<Position>, encode_to<Position>, (edit at) => {
+    (jumped_to, (top_shelf, _)) = at
+    shelves = Shelves.starting_one_at(jumped_to else 0, abreast, findings.size)
 
-      // After a jump, the last shelf fills the screen, so that any of them can be at the top.
-      is_padded = jumped_to is not none and position == count - 1
-      shelf(pages, page_width, scale, if is_padded { rows } else { 0 })
-    })
+    // After a jump, the last shelf fills the screen, so that any of them can be at the top.
+    padding = if jumped_to is none { 0 } else { rows - caption_rows }
+    first_seen = scrolling.show(
+      edit at.1,
+      shelves.count(),
+      rows,
+      position => {
+        least_rows = if position == shelves.count() - 1 { padding } else { 0 }
+        shelf_height(pages_on(block, findings, shelves, position), page_width, scale, least_rows)
+      },
+      position => shelf(pages_on(block, findings, shelves, position), page_width, scale),
+    )
 
     if jump_key() is some(step) {
-      to = (shelves.start(ui.visible_items("slabs").0) + step).clamp(0, findings.size - 1)
-      jumped_to = to
-      ui.scroll_to("slabs", Shelves.starting_one_at(to, abreast).holding(to))
+      // A screen of a row or two may show nothing at all.
+      next = first_seen.map(seen => seen + step) else shelves.start(top_shelf)
+      to = next.clamp(0, findings.size - 1)
+      at = (to, (Shelves.starting_one_at(to, abreast, findings.size).holding(to), 0))
     }
   })
 }
@@ -113,37 +121,84 @@ fn rows_for_caption(findings: [Finding], rows: Size) -> Int {
 }
 
 // How findings are put on shelves. The first shelf has `missing` fewer than the others.
-data Shelves { abreast: Int, missing: Int }
+data Shelves { abreast: Int, missing: Int, findings: Size }
 
-fn Shelves.starting_one_at(finding: Int, abreast: Int) -> Shelves {
-  Shelves { abreast, missing: (-finding).floor_mod(abreast) }
+fn Shelves.starting_one_at(finding: Int, abreast: Int, findings: Size) -> Shelves {
+  Shelves { abreast, missing: (-finding).floor_mod(abreast), findings }
 }
 
-fn Shelves.start(self, position: Int) -> Int { max(position * @abreast - @missing, 0) }
+fn Shelves.start(self, position: Int) -> Int {
+  (position * @abreast - @missing).clamp(0, @findings)
+}
+
 fn Shelves.holding(self, finding: Int) -> Int { (finding + @missing).floor_div(@abreast) }
+fn Shelves.count(self) -> Int { @holding(@findings - 1) + 1 }
 
-// Draws pages side by side, with their bottom edges in line.
-fn shelf(pages: [Page], page_width: Size, scale: Scale, least_rows: Size) {
-  ui.row(gap: 1, () => {
-    for page in pages {
-      ui.column(width: :fixed(page_width), () => caption(page, page_width))
-    }
-  })
+// Each page of this shelf, with the position of its finding.
+fn pages_on(
+  block: Block,
+  findings: [Finding],
+  shelves: Shelves,
+  position: Int,
+) -> List<(Int, Page)> {
+  claim every (_, page) in result {
+    is_found(block, findings, page.slab, page.face, page.outcome)
+  }
 
-  rows =
-    pages.map(page => picture.size_of(page.slab, scale).1).max() else panic("a shelf isn't empty")
-  ui.canvas(height: :fixed(1 + max(rows, least_rows - caption_rows)), (edit frame) => {
-    for position, page in pages {
-      drawn = picture.draw(page.slab, page.outcome, scale, page.face)
-      indent = if page.is_left_page { max(page_width - drawn.columns, 0) } else { 0 }
-      frame.put_frame(position * (page_width + 1) + indent, rows - drawn.rows, drawn)
-    }
-  })
+  var pages = List<(Int, Page)>()
+  for finding in shelves.start(position)..shelves.start(position + 1) {
+    for page in pages_of(block, findings[finding]) { pages.push((finding, page)) }
+  }
+
+  pages
 }
 
-fn caption(page: Page, columns: Size) {
-  claim before ui.label(content, _, _, _, _) { content.ends_with(page.title()) }
-  claim before ui.text(content, _, _, _) {
+// A shelf has its captions, its pictures in at least `least_rows`, and a blank row.
+fn shelf_height(pages: [(Int, Page)], page_width: Size, scale: Scale, least_rows: Int) -> Int {
+  var captions = 0
+  for (_, page) in pages { captions = max(captions, caption(page, page_width).size) }
+  captions + max(tallest_picture(pages, scale), least_rows) + 1
+}
+
+fn tallest_picture(pages: [(Int, Page)], scale: Scale) -> Int {
+  pages.map(((_, page)) => picture.size_of(page.slab, scale).1).max()
+    else panic("a shelf isn't empty")
+}
+
+// Draws pages side by side, with their bottom edges in line. A blank row gets no stroke.
+fn shelf(pages: [(Int, Page)], page_width: Size, scale: Scale) -> List<Stroke> {
+  var strokes = List<Stroke>(), captions = 0
+  for position, (owner, page) in pages {
+    for row, runs in take caption(page, page_width) {
+      column = left_edge(page, position, tui.row_width(runs), page_width)
+      strokes.push(Stroke { owner, column, row, runs })
+      captions = max(captions, row + 1)
+    }
+  }
+
+  floor = captions + tallest_picture(pages, scale)
+  for position, (owner, page) in pages {
+    drawn = picture.draw(page.slab, page.outcome, scale, page.face)
+    column = left_edge(page, position, drawn.columns, page_width)
+    for row, runs in take drawn.runs() {
+      if not runs.is_empty() {
+        strokes.push(Stroke { owner, column, row: floor - drawn.rows + row, runs })
+      }
+    }
+  }
+
+  strokes
+}
+
+// Where something this wide starts, on the page at this position in its shelf.
+fn left_edge(page: Page, position: Int, width: Int, page_width: Size) -> Int {
+  position * (page_width + 1) + if page.is_left_page { max(page_width - width, 0) } else { 0 }
+}
+
+// Returns the rows above a picture.
+fn caption(page: Page, columns: Size) -> List<List<Run>> {
+  claim before tui.truncate(content, _) { content.ends_with(page.title()) }
+  claim before wrapped(content, _, _) {
     any line in page.verdicts() {
       content
         == if page.outcome is :planned(_, _, _) { wording.folded(line, columns) } else { line }
@@ -156,12 +211,22 @@ fn caption(page: Page, columns: Size) {
     :misfit(_) => ("✗ ", Style { color: :red })
   }
 
-  align: ui.Align = if page.is_left_page { :right } else { :left }
-  ui.label("{mark}{page.title()}", Style { bold: true }, align)
+  title = Run { text: tui.truncate("{mark}{page.title()}", columns), style: Style { bold: true } }
+  var rows: List<List<Run>> = [[title]]
   for line in page.verdicts() {
     is_planned = page.outcome is :planned(_, _, _)
-    ui.text(if is_planned { wording.folded(line, columns) } else { line }, style, align)
+    rows.append(
+      wrapped(if is_planned { wording.folded(line, columns) } else { line }, style, columns)
+    )
   }
+
+  rows
+}
+
+fn wrapped(text: Str, style: Style, columns: Size) -> List<List<Run>> {
+  var rows = tui.wrap([Run { text, style }], columns)
+  for edit row in rows { tui.trim_row_end(edit row) }
+  rows
 }
 
 fn legend() {

@@ -6,7 +6,6 @@ const sample: Str = embed "../sample/quarry.csv"
 const right = "\x1b[C"
 const left = "\x1b[D"
 const down = "\x1b[B"
-const home = "\x1b[H"
 const end = "\x1b[F"
 const page_down = "\x1b[6~"
 
@@ -88,16 +87,17 @@ fn top_left_after(take running: Running, key: Str) -> Text? {
 // Scrolls through the block a row at a time, and tries both keys from each place.
 fn expect_jumps(stock: Str, keys: Str, size: (Int, Int)) {
   var running = Running.new(stock, size)
-  last_view = view_of(running.press(keys + end))
-  var view = view_of(running.press(home))
+  var view = view_of(running.press(keys))
   var rows = copy view, landings = List<(Text?, Text?)>()
   loop {
     landings.push((top_left_after(running, left), top_left_after(running, right)))
-    if view == last_view { break }
-    view = view_of(running.press(down))
+    next = view_of(running.press(down))
+    if next == view { break }
+    view = next
     rows.push(view[view.size - 1])
   }
 
+  expect view == view_of(frame_of(stock, keys + end, size))
   Contents { names, firsts } = contents_of(rows)
   for top, (after_left, after_right) in landings {
     first = firsts[top..top + view.size].filter_map(seen => seen).min() else panic("it's all blank")
@@ -157,4 +157,36 @@ test "they count from the first slab or pair in view, for any slabs and any scre
   }
 
   expect_jumps(stock, "\r" + (if is_mirrored { "m" } else { "" }) + order, size)
+}
+
+const up = "\x1b[A"
+const page_up = "\x1b[5~"
+
+// The wheel turns over a picture, or over the scrollbar.
+fn wheel(button: Int) -> Text { "\x1b[<{button};{each(10, 78)};12M" }
+
+test "a page is all but one of the rows in view, as far as either end" {
+  (keys, same) = each(
+    (page_down, down.repeat(15)),
+    (end + page_up, end + up.repeat(15)),
+    (page_down.repeat(9) + up, end + up),
+    (down + page_up + down, down),
+  )
+  expect frame_of(sample, "\r" + keys, (80, 24)).text()
+    == frame_of(sample, "\r" + same, (80, 24)).text()
+}
+
+test "the wheel moves three rows" {
+  turned = frame_of(sample, "\r" + wheel(65).repeat(2) + wheel(64), (80, 24))
+  expect turned.text() == frame_of(sample, "\r" + down.repeat(3), (80, 24)).text()
+}
+
+fn thumb(keys: Str, rows: Int = 24) -> List<Int> {
+  lines = frame_of(sample, "\r" + keys, (80, rows)).text().lines()
+  List.filled_by(lines.size, at => at).filter(at => lines[at].contains("┃"))
+}
+
+test "the scrollbar shows how far it's scrolled, unless everything fits" {
+  expect thumb("") == [5, 6, 7, 8, 9] and thumb(page_down) == [10, 11, 12, 13, 14]
+  expect thumb(end) == [16, 17, 18, 19, 20] and thumb("", rows: 70).is_empty()
 }
