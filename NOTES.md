@@ -1,12 +1,7 @@
 # Notes
 
 ## Open questions
-- **Should the old stock still be offered when `r` can't read the file?** It is, so that the sale can
-  go on, with a warning that stays until the file has been read. But the edit that went wrong may be
-  a new flaw or a sold slab, which the old stock doesn't have.
-- **Can `r` meet a file that's only half saved?** If what's there is valid, it's taken as the stock, as
-  at the start (rule 7). Requiring a final line break would catch a cut inside a row, but would refuse
-  files that load today.
+None.
 
 ## Rules that must always hold
 1. A proposed panel never overlaps a flaw.
@@ -42,8 +37,9 @@
   the first row. An open block is shown from its top, even if it's no longer listed. If it has left
   the file, the list comes back.
 - If `r` finds the file missing, unreadable or with a mistake, none of it is taken and nothing moves.
-  A warning gives the reason, in at most three rows, until a later `r` succeeds. A stock that came
-  from a pipe can't be read again.
+  The old stock is still offered, under a warning that gives the reason in at most three rows, until a
+  later `r` succeeds. A stock that came from a pipe can't be read again.
+- A half-saved file that's valid is taken at `r`, as at the start (rule 7).
 - The slabs of a block share their bottom left corner, as seen from the front. One that has lost its
   left or bottom edge is measured from where that corner was, with the missing part marked as a flaw.
 - Lengthwise is along the side that's typed first, even if it's the shorter one.
