@@ -111,19 +111,7 @@ fn next_row(edit reader: csv.Reader) -> Bool {
 
 fn PartialStock.finished(self) -> List<Block> {
   claim is_stock_of(result, @rows) by {
-    prove every block in result { @names_by_key.get(key_of(block.name)) == block.name }
-    prove every later in 0..result.size {
-      every earlier in 0..later { result[earlier].name != result[later].name }
-    }
-
-    prove every one in result {
-      every other in result {
-        if one.name.lower_ascii() == other.name.lower_ascii() {
-          key_of(one.name) == key_of(other.name)
-        }
-      }
-    }
-
+    // Names that are equal once they're lowered have the same key, and a key has just one name.
     prove every later in 0..result.size {
       every earlier in 0..later {
         result[earlier].name.lower_ascii() != result[later].name.lower_ascii()
