@@ -42,6 +42,9 @@ slabs. Those that fall short come last:
     ST-212 Statuario     3     2900 × 1750 only 7 of 12: 1, 3, 5
     NM-340 Nero Marquina 4     2600 × 1500 only 7 of 12: 11, 12, 13, 14
 
+On a screen of 40 columns or more, each row names at least its first slab or pair, and says if it
+falls short. To make room, Stone, Largest and Slabs give way first, and the block's name last.
+
 A slab's panels lie the same way round, in rows or in columns, at least the saw's width apart. An
 open block numbers and measures each one, and then shows the other slabs as spare or says why
 they're not. Panels that touch in a picture are drawn with different lines, and each has its number
@@ -171,14 +174,16 @@ All of these have the same limits:
 - That a good file is accepted, that its separator is guessed, and that blocks keep the file's order.
 - That a repeated slab number, a nameless block or a flaw outside its slab is refused, and the line
   and words of each complaint.
-- That a stray quote can't join two rows into one, and that a hidden character in a name can't split
-  a block.
-- Reading the typed fields, the keys, moving the selection, scrolling and jumping.
+- That a stray quote can't join two rows into one, and that a block can't be split by a hidden
+  character in its name, or by the case of a letter other than A to Z.
+- Reading the typed fields, the keys, moving the selection, scrolling and jumping. That paging shows
+  every block, and that Right and Left count from the first slab or pair in view.
 - That `r` takes a good file, that no other key does, that it isn't typed into a field, and that it
   doesn't end the program. Which block it leaves open or selected, where it leaves the scrolling, and
   what it says.
 - The heading's count, "only 7 of 12" and "and 9 more", and that a plan's measurements don't break in
-  a range.
+  a range. That a tight row keeps its first slab or pair, and that it and an open block's title keep
+  their shortfall.
 - That a plan's panels are all drawn, with their numbers, and unlike their neighbours.
 - Turning millimetres into cells, and the layout: that each slab and measurement reaches the screen,
   with each picture under its own caption. The same goes for the list's rows and all other wording.
