@@ -159,6 +159,21 @@ test "they count from the first slab or pair in view, for any slabs and any scre
   expect_jumps(stock, "\r" + (if is_mirrored { "m" } else { "" }) + order, size)
 }
 
+test "a block opens at its top, wherever it or another was scrolled to" {
+  (keys, name) = each(("", "CA-114"), (down, "CA-131"))
+  open = frame_of(sample, "1200x600\r{end}\x1b{keys}\r", (80, 24))
+  expect open.text().contains("Block {name},")
+    and name_in(pages_in(view_of(open)[0])[0]) == "1 front"
+}
+
+test "the slab that was jumped to stays at the top left when the screen changes size" {
+  var running = Running.new(sample)
+  _ = running.press("1200x600\t12\r{right}{right}")
+  for size in [(80, 24), (200, 60), (80, 24)] {
+    expect name_in(pages_in(view_of(running.resize(size))[0])[0]) == "3 front"
+  }
+}
+
 const up = "\x1b[A"
 const page_up = "\x1b[5~"
 

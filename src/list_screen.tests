@@ -79,6 +79,26 @@ test "long names are shown whole, with the first pair and any shortfall" {
   }
 }
 
+test "Largest goes by area, whichever slabs suit the order" {
+  stock = header + "A,,1,3000,1000,horizontal,0,\nA,,2,2000,1600,horizontal,0,"
+  expect rows(frame_of(stock, "", (80, 24))) == ["A 2 2000 × 1600"]
+  expect rows(frame_of(stock, "2500x900", (80, 24))) == ["A 2 2000 × 1600 1"]
+}
+
+test "as the screen narrows, Stone is cut and then left out, and then Largest goes" {
+  stock = header + plain_block("CA-1", 3, "Calacatta Borghini Extra Select")
+  (columns, titles, cells) = each(
+    (80, "Stone Slabs Largest", "Calacatta Borghini … 3 3000 × 1800"),
+    (49, "Stone Slabs Largest", "Cala… 3 3000 × 1800"),
+    (48, "Slabs Largest", "3 3000 × 1800"),
+    (43, "Slabs Largest", "3 3000 × 1800"),
+    (42, "Slabs", "3"),
+  )
+  list = frame_of(stock, "1200x600", (columns, 24))
+  expect lines(list).has("Block {titles} Suitable slabs")
+  expect rows(list) == ["CA-1 {cells} 1, 2, 3"]
+}
+
 test "on a narrow screen, each row has its first pair and any shortfall" {
   listed = rows(frame_of(sample, "1200x600\t8m", (each(40, 50), 24)))
   answers = [

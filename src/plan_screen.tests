@@ -94,6 +94,29 @@ fn captions(stock: Str, keys: Str, size: (Int, Int) = tall) -> List<Text> {
   lines_after(stock, keys + "\r", size)[5..].filter(line => words.any(word => line.contains(word)))
 }
 
+test "lengthwise is along the side that's typed first, even if it's the shorter one" {
+  stock = block_file(["3000,1800,horizontal,30,,front"])
+  (keys, veins, cut) = each(
+    ("600x1200", "veins along the 600 mm side", "30–630 from left, 30–1230 up"),
+    ("600x1200v", "veins along the 1200 mm side", "30–1230 from left, 30–630 up"),
+  )
+  expect lines_after(stock, keys)[2].ends_with(veins) and captions(stock, keys)[1] == cut
+}
+
+test "a block is short if it could fill the order only with flat and upright panels on one slab" {
+  stock = header + "A,,1,3000,1800,horizontal,0,,front"
+  lines = lines_after(stock, "vv1200x550\t7")
+  expect heading(lines).contains("Suitable: 0 of 1 block") and rows(lines) == ["A only 6 of 7: 1"]
+  expect heading(lines_after(stock, "vv1200x550\t7\r"))
+    .contains("Block A: only 6 of 7 panels from 1 slab ")
+}
+
+test "a slab that's recorded on its side is half of a pair only if the veins may run either way" {
+  stock = block_file(["3000,1800,horizontal,30,,front", "1800,3000,vertical,30,,front"])
+  expect lines_after(stock, "m1200x600")[5].starts_with("No block can fill this order")
+  expect rows(lines_after(stock, "m1200x600vv")) == ["A 1+2"]
+}
+
 test "a plan comes first, with its panels numbered through it, and the other slabs are spare" {
   stock =
     block_file([1000, 3010, 2005, 3010, 999].map(length => "{length},600,horizontal,0,,front"))
@@ -166,6 +189,14 @@ test "the third of three slabs has lost its partner to a mirrored plan, but is s
 
   expect rows(lines_after(stock, "1000x600\t3")) == ["A 1"]
   expect captions(stock, "1000x600\t3").join(" ").count("spare") == 2
+}
+
+test "three slabs in a row are each spare, though they can't all be sold as pairs" {
+  stock = header + [1, 2, 3, 4, 5].map(number => "A,,{number},3010,600,horizontal,0,,\n").join("")
+  expect rows(lines_after(stock, "m1000x600\t3")) == ["A 1+2"]
+  expect heading(lines_after(stock, "m1000x600\t3\r")).contains("Block A: 3 pairs from 2 slabs ")
+  expect captions(stock, "m1000x600\t3")[4..]
+    == [3, 4, 5].flat_map(number => ["Slab {number}, front, 3010 × 600", "spare"])
 }
 
 test "only the stone of a pair outside the plan is highlighted" {

@@ -22,6 +22,11 @@ pub fn Running.press(edit self, keys: Str) -> Frame {
   })
 }
 
+pub fn Running.resize(edit self, size: (Int, Int)) -> Frame {
+  @session.resize(size)
+  @press("")
+}
+
 // Loads the stock, and returns what's on the screen after these keys.
 pub fn frame_of(stock: Str, keys: Str, size: (Int, Int)) -> Frame {
   var running = Running.new(stock, size)
