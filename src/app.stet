@@ -1,13 +1,12 @@
 // The state of the interface, and what the salesperson can do to it.
 import ./block_table { Needs, needs_of }
 import ./form { Field, Form }
-import ./order { Order }
-import ./plan { falls_short, given_by, is_plan_list, listed_plan, planned_blocks }
+import ./listing { Match, falls_short, is_listing, listed_plan, lists, matches_for }
+import ./plan { given_by }
 import ./plan_survey {
   an_open_block_is_safe_to_cut, each_panel_is_shown, is_opened, is_safe_to_cut, panels_shown,
   survey_plan,
 }
-import ./search { Match, is_shortlist, lists, shortlist }
 import ./stock { Block }
 import ./survey { Finding, shows_as_suitable, survey }
 
@@ -32,7 +31,7 @@ pub type App {
   claim every method except [restock] { @blocks == old @blocks }
 
   // The list is never left over from an earlier order, or an earlier stock.
-  claim @matches.value == matches_for(@blocks.value, @form)
+  claim @matches.value == matches_for(@blocks.value, @form.order())
   claim @needs == needs_of(@blocks.value, @matches.value, @form.order())
 
   // It follows the rules, for the order that's in the form.
@@ -61,27 +60,9 @@ pub type App {
     }
   }
 
-spec fn is_listing(matches: [Match], blocks: [Block], order: Order?) -> Bool {
-  wanted = order else return true
-  if wanted.needs_plan() {
-    is_plan_list(matches, blocks, wanted)
-  } else {
-    is_shortlist(matches, blocks, wanted)
-  }
-}
-
 // Whether a listed block gives too few. Until there's an order, none does.
 spec fn is_short(found: Match, form: Form) -> Bool {
   form.order() is some(order) and order.quantity > 1 and given_by(found.plan) < order.quantity
-}
-
-// Until there's an order, every block is listed, with no offers.
-fn matches_for(blocks: [Block], form: Form) -> List<Match> {
-  if form.order() is some(order) {
-    return if order.needs_plan() { planned_blocks(blocks, order) } else { shortlist(blocks, order) }
-  }
-
-  List.filled_by(blocks.size, block => Match { block, offers: [] })
 }
 
 fn open_block(blocks: [Block], matches: [Match], block: Size, form: Form) -> OpenBlock {
@@ -110,7 +91,7 @@ fn open_block(blocks: [Block], matches: [Match], block: Size, form: Form) -> Ope
 pub fn App.new(take blocks: List<Block>) -> App {
   claim result.blocks.value == blocks
 
-  matches = Frozen.of(matches_for(blocks, Form {}))
+  matches = Frozen.of(matches_for(blocks, Form {}.order()))
   needs = needs_of(blocks, matches.value, Form {}.order())
   App { blocks: Frozen.of(blocks), form: Form {}, matches, needs }
 }
@@ -142,7 +123,7 @@ pub fn App.set_form(edit self, form: Form) {
 
   selected_block = @opened?.block else @matches.value.get(@selected)?.block
   @form = form
-  @matches = Frozen.of(matches_for(@blocks.value, form))
+  @matches = Frozen.of(matches_for(@blocks.value, form.order()))
   order = form.order()
   @needs = needs_of(@blocks.value, @matches.value, order)
   @selected = @matches.value.find_where(found => {
@@ -179,7 +160,7 @@ pub fn App.restock(edit self, take blocks: List<Block>) {
   current = blocks.find_where(block => block.name == name)
   @blocks = Frozen.of(blocks)
   @restocks += 1
-  @matches = Frozen.of(matches_for(@blocks.value, @form))
+  @matches = Frozen.of(matches_for(@blocks.value, @form.order()))
   @needs = needs_of(@blocks.value, @matches.value, @form.order())
   @selected = @matches.value.find_where(found => found.block == current) else 0
   @opened = if @opened is not none and current is some(block) {

@@ -1,8 +1,9 @@
 // What the list's rows say, and how its columns share the screen's width.
 import extra/tui { display_width }
+import ./listing { Match, falls_short }
 import ./order { Order }
-import ./plan { falls_short, total }
-import ./search { Match, Stack }
+import ./plan { total }
+import ./search { Stack }
 import ./stock { Block }
 import ./wording
 

@@ -26,3 +26,12 @@ pub fn mirrored_pair(length: Length, width: Length) -> Order {
 }
 
 pub fn block_of(slabs: [Slab]) -> Block { Block { name: "A", stone: "Carrara", slabs } }
+
+pub fn flawless_block(numbers: [Int]) -> Block {
+  block_of(numbers.map(number => slab_with([], number)))
+}
+
+// A block of plain slabs that are 600 high, numbered from 1.
+pub fn block_with(lengths: [Int]) -> Block {
+  block_of(List.filled_by(lengths.size, at => plain_slab(lengths[at], 600, at + 1)))
+}

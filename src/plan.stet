@@ -1,11 +1,13 @@
-// Which slabs or pairs of a block are cut for an order of several panels, and which blocks are
-// listed for it.
+// Which slabs or pairs of a block are cut for an order of several panels.
 import ./geometry { Rect }
-import ./layout { best_layout, can_cut_together, is_made_for }
+import ./layout { Layout, best_layout, can_cut_together, is_made_for }
 import ./order { Order }
-import ./search { Match, Share, Stack, stack_from }
+import ./search { Stack, stack_from }
 import ./selection { Pick, is_choice, is_no_later, select, sum_of }
 import ./stock { Block }
+
+// What one slab or pair gives to a plan, which is the first `count` panels of its layout.
+pub data Share { stack: Stack, layout: Layout, count: Size }
 
 // Whether it's one slab of the block, or two consecutive ones if the order is mirrored.
 pub spec fn is_stack_for(stack: Stack, block: Block, order: Order) -> Bool {
@@ -83,12 +85,6 @@ pub fn total(plan: [Share]) -> Int {
   plan.sum(share => share.count)
 }
 
-pub fn falls_short(found: Match, order: Order) -> Bool {
-  claim result == (order.quantity > 1 and given_by(found.plan) < order.quantity)
-
-  order.needs_plan() and total(found.plan) < order.quantity
-}
-
 spec fn is_share_at(found: Share?, first: Size, block: Block, order: Order) -> Bool {
   share = found else return every stack: Stack {
     stack.first != first or not is_stack_for(stack, block, order)
@@ -138,85 +134,4 @@ pub fn plan_for(block: Block, order: Order) -> List<Share> {
   }
 
   plan
-}
-
-// Returns the plan that the list has for the block at this position. It's empty if there's none.
-pub fn listed_plan(matches: [Match], block: Size) -> [Share] {
-  found = matches.first_where(each_match => each_match.block == block) else return []
-  found.plan
-}
-
-spec fn is_plan_of(found: Match, blocks: [Block], order: Order) -> Bool {
-  opaque
-  found.block < blocks.size
-    and found.offers.is_empty()
-    and not found.plan.is_empty()
-    and is_sound_plan(found.plan, blocks[found.block], order)
-    and is_best_plan(found.plan, blocks[found.block], order)
-}
-
-spec fn comes_before(found: Match, other: Match) -> Bool {
-  given_by(found.plan) > given_by(other.plan)
-    or (given_by(found.plan) == given_by(other.plan) and found.block < other.block)
-}
-
-// Whether these are just the blocks that give anything, in order, each once and with its best plan.
-pub spec fn is_plan_list(matches: [Match], blocks: [Block], order: Order) -> Bool {
-  every found in matches { is_plan_of(found, blocks, order) }
-    and every at, block in blocks {
-      is_best_plan([], block, order) or any found in matches { found.block == at }
-    }
-    and every later in 0..matches.size {
-      every earlier in 0..later {
-        comes_before(matches[earlier], matches[later])
-          and matches[earlier].block != matches[later].block
-      }
-    }
-}
-
-// Returns each block that gives anything, with its plan. Those that give most come first, and ties
-// stay in the file's order.
-pub fn planned_blocks(blocks: [Block], order: Order) -> List<Match> {
-  claim is_plan_list(result, blocks, order)
-
-  var listed = List<(Size, Match)>()
-  for at, block in blocks {
-    invariant every item in listed {
-      item.1.block < at and item.0 == given_by(item.1.plan) and is_plan_of(item.1, blocks, order)
-    }
-
-    invariant every later in 0..listed.size {
-      every earlier in 0..later { listed[earlier].1.block < listed[later].1.block }
-    }
-
-    invariant every done in 0..at {
-      is_best_plan([], blocks[done], order) or any item in listed { item.1.block == done }
-    }
-
-    plan = plan_for(block, order)
-    if not plan.is_empty() {
-      listed.push((total(plan), Match { block: at, offers: [], plan }))
-    }
-  }
-
-  listed.sort_by_int(((given, _)) => -given)
-  listed.map(((_, found)) => found)
-}
-
-// The harm that must never happen: a sale is lost, because a block that could fill the order is
-// called short or isn't listed.
-pub proof fn no_block_is_wrongly_short(
-  matches: [Match],
-  blocks: [Block],
-  order: Order,
-  at: Size,
-  batches: List<Batch>,
-) {
-  require is_plan_list(matches, blocks, order), at < blocks.size
-  require can_cut_batches(batches, blocks[at], order), panels_in(batches) >= order.quantity
-  claim any found in matches { found.block == at and given_by(found.plan) == order.quantity }
-
-  prove every found in matches {
-    if found.block == at { given_by(found.plan) == order.quantity }
-  }
 }

@@ -1,13 +1,9 @@
-import ./fixtures { block_of, mirrored_pair, one_panel, plain_slab, rect }
+import ./fixtures { block_of, block_with, mirrored_pair, one_panel, plain_slab, rect }
 import ./stock { Slab }
 import ./wording { stack_numbers }
 
 fn summary(block: Block, order: Order) -> List<Text> {
   plan_for(block, order).map(share => "{share.count} from {stack_numbers(share.stack, block)}")
-}
-
-fn block_with(lengths: [Int]) -> Block {
-  block_of(List.filled_by(lengths.size, at => plain_slab(lengths[at], 600, at + 1)))
 }
 
 fn panels(quantity: Int) -> Order { Order { ..one_panel(1000, 600), quantity } }
@@ -36,10 +32,4 @@ test "no slab is in two pairs of a plan" {
 test "a plan's pair doesn't reach across a slab that was sold" {
   block = block_of([1, 3, 4, 6].map(number => plain_slab(1000, 600, number)))
   expect summary(block, pairs(2)) == ["1 from 3+4"]
-}
-
-test "blocks that fill the order come first, then those that give most, and ties keep their order" {
-  stock: List<List<Int>> = [[1000], [2005], [3010], [999], [1000, 1000], [3010, 3010], []]
-  blocks = stock.map(lengths => block_with(lengths))
-  expect planned_blocks(blocks, panels(3)).map(found => found.block) == [2, 5, 1, 4, 0]
 }

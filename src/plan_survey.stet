@@ -1,8 +1,8 @@
 // What becomes of each slab of one block when a plan is cut from it.
 import ./geometry { Rect, covers }
 import ./order { Lay, Order }
-import ./plan { can_cut_batch, given_by, is_share, is_sound_plan, is_stack_for }
-import ./search { Share, Stack, fills, stack_from }
+import ./plan { Share, can_cut_batch, given_by, is_share, is_sound_plan, is_stack_for }
+import ./search { Stack, fills, stack_from }
 import ./stock { Block }
 import ./survey {
   Finding, Outcome, all_usable_areas, explains, is_survey, is_usable_stone, why_not,

@@ -1,7 +1,6 @@
-// Which slabs of which blocks can fill an order.
+// Which slabs or pairs of a block can fill an order for one.
 import ./cutting { Cut, can_cut, can_cut_all, is_first_choice, propose_cut }
 import ./geometry { Rect }
-import ./layout { Layout }
 import ./order { Lay, Order }
 import ./stock { Block, Slab }
 
@@ -12,13 +11,6 @@ pub fn Stack.slabs(self, block: Block) -> [Slab] { block.slabs[@first..@last + 1
 
 // A mirrored pair has one cut, so both panels are at the same place in the stone.
 pub data Offer { stack: Stack, cut: Cut }
-
-// What one slab or pair gives to a plan, which is the first `count` panels of its layout.
-pub data Share { stack: Stack, layout: Layout, count: Size }
-
-// A block that's listed for the order, by its position in the stock. An order for one has offers,
-// any of which would do. An order for several has a plan instead, all of which is cut.
-pub data Match { block: Size, offers: List<Offer>, plan: List<Share> = [] }
 
 // The rule for filling an order from the slabs at two positions in a block.
 pub spec fn fills(
@@ -83,39 +75,6 @@ pub fn offers_in(block: Block, order: Order) -> List<Offer> {
   }
 
   offers
-}
-
-pub spec fn lists(matches: [Match], at: Int, first: Int, last: Int) -> Bool {
-  any found in matches {
-    found.block == at
-      and any offer in found.offers { offer.stack.first == first and offer.stack.last == last }
-  }
-}
-
-// Whether these are just the blocks that can fill the order, with every slab or pair that can.
-pub spec fn is_shortlist(matches: [Match], blocks: [Block], order: Order) -> Bool {
-  every found in matches {
-    found.block < blocks.size
-      and not found.offers.is_empty()
-      and every offer in found.offers { is_sound(offer, blocks[found.block], order) }
-  }
-    and every at: Size, first: Int, last: Int, lay: Lay, panel: Rect {
-      if at < blocks.size and fills(blocks[at], order, first, last, lay, panel) {
-        lists(matches, at, first, last)
-      }
-    }
-}
-
-pub fn shortlist(blocks: [Block], order: Order) -> List<Match> {
-  claim is_shortlist(result, blocks, order)
-
-  var matches = List<Match>()
-  for at, block in blocks {
-    offers = offers_in(block, order)
-    if not offers.is_empty() { matches.push(Match { block: at, offers }) }
-  }
-
-  matches
 }
 
 // The harm that must never happen: the two halves of a pair are one slab, or there's room in the

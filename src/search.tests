@@ -1,13 +1,9 @@
-import ./fixtures { block_of, mirrored_pair, one_panel, rect, slab_with }
+import ./fixtures { block_of, flawless_block, mirrored_pair, one_panel, rect, slab_with }
 import ./order { Direction }
 import ./stock { Veins }
 
 fn numbers_offered(block: Block, order: Order) -> List<List<Int>> {
   offers_in(block, order).map(offer => offer.stack.slabs(block).map(slab => Int(slab.number)))
-}
-
-fn flawless_block(numbers: [Int]) -> Block {
-  block_of(numbers.map(number => slab_with([], number)))
 }
 
 test "a pair doesn't reach across a slab that was sold" {
@@ -23,20 +19,10 @@ test "a pair doesn't reach across a slab that's flawed" {
   expect numbers_offered(block, one_panel(2000, 600)) == [[1], [3]]
 }
 
-test "a pair doesn't reach into the next block" {
-  expect shortlist([flawless_block([1]), flawless_block([2])], mirrored_pair(10, 10)).is_empty()
-}
-
 test "the largest numbers can be paired" {
   last = Int.max_value()
   block = flawless_block([0, last - 1, last])
   expect numbers_offered(block, mirrored_pair(10, 10)) == [[last - 1, last]]
-}
-
-test "only the blocks that can fill the order remain" {
-  blocks = [flawless_block([]), flawless_block([4, 5]), flawless_block([1, 3])]
-  expect shortlist(blocks, mirrored_pair(10, 10)).map(found => found.block) == [1]
-  expect shortlist(blocks, one_panel(10, 10)).map(found => found.block) == [1, 2]
 }
 
 type Place = Int where 0 <= it < 8

@@ -5,10 +5,9 @@ import ./app { App }
 import ./block_table { Column, Widths, answer_lines }
 import ./block_view
 import ./form { Field, Form, next_direction }
+import ./listing { Match, falls_short }
 import ./order { Order, usual_quantity, usual_saw }
-import ./plan { falls_short }
 import ./reread { read_again }
-import ./search { Match }
 import ./stock { Block }
 import ./wording
 
