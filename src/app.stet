@@ -2,15 +2,11 @@
 import ./block_table { Needs, needs_of }
 import ./form { Field, Form }
 import ./listing { Match, falls_short, is_listing, listed_plan, lists, matches_for }
+import ./open_block { OpenBlock, is_opened, is_safe_to_cut, open_block }
 import ./plan { given_by }
-import ./plan_survey {
-  an_open_block_is_safe_to_cut, each_panel_is_shown, is_opened, is_safe_to_cut, panels_shown,
-  survey_plan,
-}
+import ./plan_survey { each_panel_is_shown, panels_shown }
 import ./stock { Block }
-import ./survey { Finding, shows_as_suitable, survey }
-
-pub data OpenBlock { block: Size, findings: List<Finding> }
+import ./survey { shows_as_suitable }
 
 // What came of reading the stock file again.
 pub type Notice = read_again | not_read(reason: Text)
@@ -40,7 +36,7 @@ pub type App {
   // The same goes for the pictures.
   claim if @opened is some(open) {
     open.block < @blocks.size
-      and open.value == open_block(@blocks.value, @matches.value, open.block, @form)
+      and open.value == open_block(@blocks.value, @matches.value, open.block, @form.order())
   }
 
   claim if @opened is some(open) {
@@ -63,29 +59,6 @@ pub type App {
 // Whether a listed block gives too few. Until there's an order, none does.
 spec fn is_short(found: Match, form: Form) -> Bool {
   form.order() is some(order) and order.quantity > 1 and given_by(found.plan) < order.quantity
-}
-
-fn open_block(blocks: [Block], matches: [Match], block: Size, form: Form) -> OpenBlock {
-  proved require is_listing(matches, blocks, form.order())
-  claim result.block == block
-    and is_opened(result.findings, blocks[block], form.order(), listed_plan(matches, block))
-  claim every finding in result.findings {
-    is_safe_to_cut(finding, blocks[block], form.order())
-  } by {
-    an_open_block_is_safe_to_cut(
-      result.findings,
-      blocks[block],
-      form.order(),
-      listed_plan(matches, block),
-    )
-  }
-
-  if form.order() is some(order) and order.needs_plan() {
-    plan = listed_plan(matches, block)
-    return OpenBlock { block, findings: survey_plan(blocks[block], order, plan) }
-  }
-
-  OpenBlock { block, findings: survey(blocks[block], form.order()) }
 }
 
 pub fn App.new(take blocks: List<Block>) -> App {
@@ -132,7 +105,7 @@ pub fn App.set_form(edit self, form: Form) {
   }) else 0
 
   if @opened?.block is some(block) {
-    @opened = Frozen.of(open_block(@blocks.value, @matches.value, block, form))
+    @opened = Frozen.of(open_block(@blocks.value, @matches.value, block, order))
   }
 }
 
@@ -164,7 +137,7 @@ pub fn App.restock(edit self, take blocks: List<Block>) {
   @needs = needs_of(@blocks.value, @matches.value, @form.order())
   @selected = @matches.value.find_where(found => found.block == current) else 0
   @opened = if @opened is not none and current is some(block) {
-    Frozen.of(open_block(@blocks.value, @matches.value, block, @form))
+    Frozen.of(open_block(@blocks.value, @matches.value, block, @form.order()))
   } else {
     none
   }
@@ -174,7 +147,7 @@ pub fn App.open_selected(edit self) {
   claim if (old @matches).value.get(old @selected) is some(found) { @opened?.block == found.block }
 
   found = @matches.value.get(@selected) else return
-  @opened = Frozen.of(open_block(@blocks.value, @matches.value, found.block, @form))
+  @opened = Frozen.of(open_block(@blocks.value, @matches.value, found.block, @form.order()))
 }
 
 pub fn App.close_block(edit self) { @opened = none }

@@ -3,10 +3,10 @@ import bytes { encode_to, try_decode }
 import extra/term_ui as ui
 import extra/tui { Run, Style }
 import ./cutting { can_cut }
+import ./open_block { is_safe_to_cut }
 import ./order { Lay, Order }
 import ./page { Page, pages_of, shows_face }
 import ./picture { Paint, Scale }
-import ./plan_survey { is_safe_to_cut }
 import ./scrolling { Place, Stroke }
 import ./stock { Block, Face, Slab }
 import ./survey { Finding, Outcome }

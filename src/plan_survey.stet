@@ -4,9 +4,7 @@ import ./order { Lay, Order }
 import ./plan { Share, can_cut_batch, given_by, is_share, is_sound_plan, is_stack_for }
 import ./search { Stack, fills, stack_from }
 import ./stock { Block }
-import ./survey {
-  Finding, Outcome, all_usable_areas, explains, is_survey, is_usable_stone, why_not,
-}
+import ./survey { Finding, Outcome, all_usable_areas, explains, is_usable_stone, why_not }
 
 spec fn includes(stack: Stack, at: Int) -> Bool { stack.first == at or stack.last == at }
 
@@ -115,15 +113,6 @@ pub spec fn is_plan_survey(findings: [Finding], block: Block, order: Order, plan
   plan.size <= findings.size
     and shows_shares(findings[..plan.size], plan, block, order)
     and shows_others(findings[plan.size..], plan, block, order, block.slabs.size)
-}
-
-// The rule for an open block, whatever the order.
-pub spec fn is_opened(findings: [Finding], block: Block, order: Order?, plan: [Share]) -> Bool {
-  if order is some(wanted) and wanted.needs_plan() {
-    is_plan_survey(findings, block, wanted, plan)
-  } else {
-    is_survey(findings, block, order)
-  }
 }
 
 // Returns the plan's slabs or pairs, and then each other slab by itself.
@@ -287,27 +276,6 @@ pub proof fn each_panel_is_shown(findings: [Finding], block: Block, order: Order
   claim panels_shown(findings) == given_by(plan)
 
   prove every place in 0..plan.size { panels_of(findings[place]) == plan[place].count }
-}
-
-// Whether whatever it tells a cutter to cut keeps the rules.
-pub spec fn is_safe_to_cut(finding: Finding, block: Block, order: Order?) -> Bool {
-  Stack { first, last } = finding.stack
-  match finding.outcome {
-    :fits(cut, _) => order is some(wanted) and fills(block, wanted, first, last, cut.lay, cut.panel)
-    :planned(_, panels, _) =>
-      order is some(wanted) and are_sound(panels, finding.stack, block, wanted)
-    :no_order | :spare(_) | :misfit(_) => true
-  }
-}
-
-pub proof fn an_open_block_is_safe_to_cut(
-  findings: [Finding],
-  block: Block,
-  order: Order?,
-  plan: [Share],
-) {
-  require is_opened(findings, block, order, plan)
-  claim every finding in findings { is_safe_to_cut(finding, block, order) }
 }
 
 spec fn is_cut_up(findings: [Finding], at: Int) -> Bool {
