@@ -1,9 +1,8 @@
 // The state of the interface, and what the salesperson can do to it.
 import ./block_table { Needs, needs_of }
 import ./form { Field, Form }
-import ./listing { Match, falls_short, is_listing, listed_plan, lists, matches_for }
+import ./listing { Match, is_listing, listed_plan, lists, matches_for, promised_by }
 import ./open_block { OpenBlock, is_opened, is_safe_to_cut, open_block }
-import ./plan { given_by }
 import ./plan_survey { each_panel_is_shown, panels_shown }
 import ./stock { Block }
 import ./survey { shows_as_suitable }
@@ -58,7 +57,7 @@ pub type App {
 
 // Whether a listed block gives too few. Until there's an order, none does.
 spec fn is_short(found: Match, form: Form) -> Bool {
-  form.order() is some(order) and order.quantity > 1 and given_by(found.plan) < order.quantity
+  form.order() is some(order) and order.quantity > 1 and promised_by(found) < order.quantity
 }
 
 pub fn App.new(take blocks: List<Block>) -> App {
@@ -101,7 +100,7 @@ pub fn App.set_form(edit self, form: Form) {
   @needs = needs_of(@blocks.value, @matches.value, order)
   @selected = @matches.value.find_where(found => {
     found.block == selected_block
-      and (@opened is not none or not (order is some(wanted) and falls_short(found, wanted)))
+      and (@opened is not none or not (order is some(wanted) and found.falls_short(wanted)))
   }) else 0
 
   if @opened?.block is some(block) {
@@ -168,12 +167,12 @@ pub proof fn the_open_plan_has_what_the_list_promised(app: App, found: Match) {
       and open.block == found.block
       and app.form.order() is some(order)
       and order.needs_plan() {
-    panels_shown(open.findings) == given_by(found.plan)
+    panels_shown(open.findings) == promised_by(found)
   }
 
   open = app.opened else return
   order = app.form.order() else return
-  if open.block == found.block and order.needs_plan() {
-    each_panel_is_shown(open.findings, app.blocks.value[open.block], order, found.plan)
+  if open.block == found.block and order.needs_plan() and found.answer is :plan(plan) {
+    each_panel_is_shown(open.findings, app.blocks.value[open.block], order, plan)
   }
 }

@@ -1,6 +1,6 @@
 // What the list's rows say, and how its columns share the screen's width.
 import extra/tui { display_width }
-import ./listing { Match, falls_short }
+import ./listing { Match }
 import ./order { Order }
 import ./plan { total }
 import ./search { Stack }
@@ -59,7 +59,7 @@ pub fn needs_of(blocks: [Block], matches: [Match], order: Order?) -> Needs {
     wanted.slabs = max(wanted.slabs, "{block.slabs.size}".size)
     wanted.largest = max(wanted.largest, wording.largest_size(block).char_count())
 
-    stacks = stacks_of(found)
+    stacks = found.stacks()
     first = wording.stack_numbers(stacks.first() else continue, block).size
     rest = if stacks.size > 1 { wording.more(stacks.size - 1).size } else { 0 }
     mark = mark_of(found, order)?.size else 0
@@ -94,19 +94,16 @@ pub fn Needs.fitted(self, room: Int) -> Widths {
   Widths { name: cut_name, answer: room - cut_name - 1 }
 }
 
-fn stacks_of(found: Match) -> List<Stack> {
-  found.offers.map(offer => offer.stack) + found.plan.map(share => share.stack)
-}
-
 fn mark_of(found: Match, order: Order?) -> Text? {
   wanted = try order
-  if falls_short(found, wanted) { wording.shortfall(total(found.plan), wanted) } else { none }
+  :plan(plan) = found.answer else return none
+  if found.falls_short(wanted) { wording.shortfall(total(plan), wanted) } else { none }
 }
 
 // Takes as many lines as it needs to give any shortfall, name the first slab or pair, and account
 // for the others. It has none until there's an order.
 pub fn answer_lines(block: Block, found: Match, order: Order?, columns: Int) -> List<Text> {
-  stacks = stacks_of(found)
+  stacks = found.stacks()
   mark = mark_of(found, order) else return stack_lines(stacks, block, columns)
   if wording.stack_list(stacks, block, columns - mark.size - 2) is some(beside) {
     return ["{mark}: {beside}"]

@@ -4,17 +4,35 @@ import ./order { Lay, Order }
 import ./plan {
   Batch, Share, can_cut_batches, given_by, is_best_plan, is_sound_plan, panels_in, plan_for, total,
 }
-import ./search { Offer, fills, is_sound, offers_in }
+import ./search { Offer, Stack, fills, is_sound, offers_in }
 import ./stock { Block }
 
-// A block that's listed for the order, by its position in the stock. An order for one has offers,
-// any of which would do. An order for several has a plan instead, all of which is cut.
-pub data Match { block: Size, offers: List<Offer>, plan: List<Share> = [] }
+// What a block can do for the order.
+pub type Answer =
+  | no_order
+  | offers(List<Offer>)  // for an order of one, where any of them would do
+  | plan(List<Share>)    // for an order of several, where all of it is cut
 
-pub fn falls_short(found: Match, order: Order) -> Bool {
-  claim result == (order.quantity > 1 and given_by(found.plan) < order.quantity)
+// A block that's listed, by its position in the stock.
+pub data Match { block: Size, answer: Answer }
 
-  order.needs_plan() and total(found.plan) < order.quantity
+pub fn Match.stacks(self) -> List<Stack> {
+  match @answer {
+    :no_order => []
+    :offers(offers) => offers.map(offer => offer.stack)
+    :plan(plan) => plan.map(share => share.stack)
+  }
+}
+
+pub fn Match.falls_short(self, order: Order) -> Bool {
+  claim result == (@answer is :plan(plan) and given_by(plan) < order.quantity)
+
+  @answer is :plan(plan) and total(plan) < order.quantity
+}
+
+// How many panels or pairs the list has planned from this block.
+pub spec fn promised_by(found: Match) -> Int {
+  if found.answer is :plan(plan) { given_by(plan) } else { 0 }
 }
 
 pub spec fn is_listing(matches: [Match], blocks: [Block], order: Order?) -> Bool {
@@ -26,16 +44,18 @@ pub spec fn is_listing(matches: [Match], blocks: [Block], order: Order?) -> Bool
   }
 }
 
-// Until there's an order, every block is listed, with no offers.
+// Until there's an order, every block is listed.
 pub fn matches_for(blocks: [Block], order: Order?) -> List<Match> {
-  wanted = order else return List.filled_by(blocks.size, block => Match { block, offers: [] })
+  wanted =
+    order else return List.filled_by(blocks.size, block => Match { block, answer: :no_order })
   if wanted.needs_plan() { planned_blocks(blocks, wanted) } else { shortlist(blocks, wanted) }
 }
 
 pub spec fn lists(matches: [Match], at: Int, first: Int, last: Int) -> Bool {
   any found in matches {
     found.block == at
-      and any offer in found.offers { offer.stack.first == first and offer.stack.last == last }
+      and found.answer is :offers(offers)
+      and any offer in offers { offer.stack.first == first and offer.stack.last == last }
   }
 }
 
@@ -43,8 +63,9 @@ pub spec fn lists(matches: [Match], at: Int, first: Int, last: Int) -> Bool {
 spec fn is_shortlist(matches: [Match], blocks: [Block], order: Order) -> Bool {
   every found in matches {
     found.block < blocks.size
-      and not found.offers.is_empty()
-      and every offer in found.offers { is_sound(offer, blocks[found.block], order) }
+      and found.answer is :offers(offers)
+      and not offers.is_empty()
+      and every offer in offers { is_sound(offer, blocks[found.block], order) }
   }
     and every at: Size, first: Int, last: Int, lay: Lay, panel: Rect {
       if at < blocks.size and fills(blocks[at], order, first, last, lay, panel) {
@@ -59,7 +80,7 @@ fn shortlist(blocks: [Block], order: Order) -> List<Match> {
   var matches = List<Match>()
   for at, block in blocks {
     offers = offers_in(block, order)
-    if not offers.is_empty() { matches.push(Match { block: at, offers }) }
+    if not offers.is_empty() { matches.push(Match { block: at, answer: :offers(offers) }) }
   }
 
   matches
@@ -68,21 +89,22 @@ fn shortlist(blocks: [Block], order: Order) -> List<Match> {
 // Returns the plan that the list has for the block at this position. It's empty if there's none.
 pub fn listed_plan(matches: [Match], block: Size) -> [Share] {
   found = matches.first_where(each_match => each_match.block == block) else return []
-  found.plan
+  :plan(plan) = found.answer else return []
+  plan
 }
 
 spec fn is_plan_of(found: Match, blocks: [Block], order: Order) -> Bool {
   opaque
   found.block < blocks.size
-    and found.offers.is_empty()
-    and not found.plan.is_empty()
-    and is_sound_plan(found.plan, blocks[found.block], order)
-    and is_best_plan(found.plan, blocks[found.block], order)
+    and found.answer is :plan(plan)
+    and not plan.is_empty()
+    and is_sound_plan(plan, blocks[found.block], order)
+    and is_best_plan(plan, blocks[found.block], order)
 }
 
 spec fn comes_before(found: Match, other: Match) -> Bool {
-  given_by(found.plan) > given_by(other.plan)
-    or (given_by(found.plan) == given_by(other.plan) and found.block < other.block)
+  promised_by(found) > promised_by(other)
+    or (promised_by(found) == promised_by(other) and found.block < other.block)
 }
 
 // Whether these are just the blocks that give anything, in order, each once and with its best plan.
@@ -107,7 +129,7 @@ fn planned_blocks(blocks: [Block], order: Order) -> List<Match> {
   var listed = List<(Size, Match)>()
   for at, block in blocks {
     invariant every item in listed {
-      item.1.block < at and item.0 == given_by(item.1.plan) and is_plan_of(item.1, blocks, order)
+      item.1.block < at and item.0 == promised_by(item.1) and is_plan_of(item.1, blocks, order)
     }
 
     invariant every later in 0..listed.size {
@@ -120,7 +142,7 @@ fn planned_blocks(blocks: [Block], order: Order) -> List<Match> {
 
     plan = plan_for(block, order)
     if not plan.is_empty() {
-      listed.push((total(plan), Match { block: at, offers: [], plan }))
+      listed.push((total(plan), Match { block: at, answer: :plan(plan) }))
     }
   }
 
@@ -139,9 +161,9 @@ pub proof fn no_block_is_wrongly_short(
 ) {
   require is_plan_list(matches, blocks, order), at < blocks.size
   require can_cut_batches(batches, blocks[at], order), panels_in(batches) >= order.quantity
-  claim any found in matches { found.block == at and given_by(found.plan) == order.quantity }
+  claim any found in matches { found.block == at and promised_by(found) == order.quantity }
 
   prove every found in matches {
-    if found.block == at { given_by(found.plan) == order.quantity }
+    if found.block == at { promised_by(found) == order.quantity }
   }
 }

@@ -5,7 +5,7 @@ import ./app { App }
 import ./block_table { Column, Widths, answer_lines }
 import ./block_view
 import ./form { Field, Form, next_direction }
-import ./listing { Match, falls_short }
+import ./listing { Match }
 import ./order { Order, usual_quantity, usual_saw }
 import ./reread { read_again }
 import ./stock { Block }
@@ -139,7 +139,7 @@ fn block_list(edit app: App) {
   order = app.form.order()
   in_stock = app.blocks.size.with_noun("block", "blocks")
   title = if order is some(wanted) {
-    "Suitable: {app.matches.value.count(found => not falls_short(found, wanted))} of {in_stock}"
+    "Suitable: {app.matches.value.count(found => not found.falls_short(wanted))} of {in_stock}"
   } else {
     "In stock: {in_stock}"
   }
@@ -209,7 +209,7 @@ fn block_cell(block: Block, found: Match, order: Order?, column: Column, widths:
     :slabs => ui.label("{block.slabs.size}")
     :largest => ui.label(wording.largest_size(block))
     :answer => {
-      style = if order is some(wanted) and falls_short(found, wanted) { short } else { Style {} }
+      style = if order is some(wanted) and found.falls_short(wanted) { short } else { Style {} }
       for line in answer_lines(block, found, order, widths.answer) { ui.label(line, style) }
     }
   }
