@@ -4,7 +4,7 @@ import extra/term_ui as ui
 import extra/tui { Frame }
 import ./session { Running }
 
-const sample: Str = embed "../sample/quarry.csv"
+const sample: Str = embed "../../sample/quarry.csv"
 const down = "\x1b[B"
 const right = "\x1b[C"
 const escape = "\x1b"

@@ -1,10 +1,11 @@
-// Follows a stock file all the way to the screen, and reads that as a cutter would.
-import ./model {
+// Compares the screen with the slow model of the stone. Each test follows a stock file all the way
+// there, and reads it as a cutter would.
+import ../model {
   Patch, Saw, Sketch, Sketches, Wish, best_plan, file_of, is_layout, most_panels, places,
   without_repeats,
 }
 import ./session { frame_of }
-import ./stock { Face }
+import ../stock { Face }
 
 const home = "\x1b[H"
 const down = "\x1b[B"

@@ -3,7 +3,7 @@ import extra/term_ui as ui
 import extra/tui { Frame }
 import ./session { Running, frame_of }
 
-const sample: Str = embed "../sample/quarry.csv"
+const sample: Str = embed "../../sample/quarry.csv"
 const header = "block,stone,slab,length,height,veins,trim,flaws\n"
 const down = "\x1b[B"
 const page_down = "\x1b[6~"

@@ -1,3 +1,4 @@
+import extra/term_ui as ui
 import extra/tui { Frame }
 import ./session { frame_of }
 

@@ -2,7 +2,7 @@
 import extra/tui { Frame, Style }
 import ./session { Running, frame_of }
 
-const sample: Str = embed "../sample/quarry.csv"
+const sample: Str = embed "../../sample/quarry.csv"
 const right = "\x1b[C"
 const left = "\x1b[D"
 const down = "\x1b[B"

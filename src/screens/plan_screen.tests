@@ -1,7 +1,7 @@
 // Orders of several panels, from the keys to the screen.
 import ./session { frame_of }
 
-const sample: Str = embed "../sample/quarry.csv"
+const sample: Str = embed "../../sample/quarry.csv"
 const header = "block,stone,slab,length,height,veins,trim,flaws,face\n"
 
 // The screen's lines, without the border or the spacing.

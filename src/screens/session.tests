@@ -1,9 +1,9 @@
 // Runs the view with no terminal.
 import extra/term_ui as ui
 import extra/tui { Frame }
-import ./app { App }
-import ./stock_file
-import ./view
+import ../app { App }
+import ../stock_file
+import ../view
 
 // The program as it runs. Only r looks at stock.csv, so other tests need no disk.
 pub type Running { app: App, session: ui.Session }
