@@ -4,11 +4,10 @@ import ../model {
   Patch, Saw, Sketch, Sketches, Wish, best_plan, file_of, is_layout, most_panels, places,
   without_repeats,
 }
-import ./session { frame_of }
 import ../stock { Face }
-
-const home = "\x1b[H"
-const down = "\x1b[B"
+import ./keys { down, home }
+import ./reading { lines }
+import ./session { frame_of }
 
 // The model's squares are 2 mm, so that each is drawn as two columns of one row.
 const unit = 2
@@ -35,27 +34,25 @@ fn suitable_stacks(
   stacks.filter(stack => not places(stack, wish).is_empty())
 }
 
-type Screen { lines: List<List<Char>> }
+// Each row both as its cells, and as its words.
+type Screen { cells: List<List<Char>>, lines: List<Text> }
 
 // The keys start from an empty order. The screen is tall enough that nothing is scrolled away.
 fn Screen.after(keys: Str, stock: Str, columns: Int) -> Screen {
-  Screen {
-    lines: frame_of(stock, keys, (columns, 70)).text().lines().map(line => line.char_list()),
-  }
+  frame = frame_of(stock, keys, (columns, 70))
+  Screen { cells: frame.text().lines().map(line => line.char_list()), lines: lines(frame) }
 }
 
 fn Screen.text(self, row: Int, column: Int, count: Int) -> Text {
-  @lines[row][column..].first_items(count).map(glyph => "{glyph}").join("")
+  @cells[row][column..].first_items(count).map(glyph => "{glyph}").join("")
 }
 
-fn Screen.words(self, row: Int) -> List<Text> {
-  @text(row, 0, @lines[row].size).replace("│", "").words().map(word => "{word}")
-}
+fn Screen.words(self, row: Int) -> List<Text> { @lines[row].words().map(word => "{word}") }
 
 // The row and column where each suitable slab's title starts, in reading order.
 fn Screen.ticks(self) -> List<(Int, Int)> {
   var ticks = List<(Int, Int)>()
-  for row, glyphs in @lines {
+  for row, glyphs in @cells {
     for column, glyph in glyphs {
       if glyph == '✓' { ticks.push((row, column)) }
     }
@@ -171,7 +168,7 @@ fn block_names(sketches: [Sketch]) -> List<Text> {
   names
 }
 
-fn Screen.block_rows(self) -> List<List<Text>> {
+fn Screen.row_words(self) -> List<List<Text>> {
   List
     .filled_by(@lines.size, row => @words(row))
     .filter(words => words.size > 1 and words[1].starts_with("stone-"))
@@ -183,14 +180,14 @@ fn expect_screens(sketches: [Sketch], wish: Wish, is_mirrored: Bool, columns: In
   stock = file_of(sketches, unit)
   order_keys = keys_for(wish, is_mirrored)
   names = block_names(sketches)
-  rows = Screen.after(order_keys, stock, columns).block_rows()
+  row_words = Screen.after(order_keys, stock, columns).row_words()
   listed = names.filter(name => not suitable_stacks(sketches, name, wish, is_mirrored).is_empty())
-  expect rows.map(words => words[0]) == listed
+  expect row_words.map(words => words[0]) == listed
 
   for position, name in listed {
     stacks = suitable_stacks(sketches, name, wish, is_mirrored)
     numbers = stacks.map(stack => stack_name(stack))
-    expect rows[position][6..].join(" ") == numbers.join(", ")
+    expect row_words[position][6..].join(" ") == numbers.join(", ")
 
     // The selection may have left the top while the order was typed.
     open = Screen.after(order_keys + home + down.repeat(position) + "\r", stock, columns)
@@ -294,14 +291,14 @@ fn expect_plans(sketches: [Sketch], demand: Demand, columns: Int) {
     .sorted_by(((_, given)) => -given)
 
   list = Screen.after(keys, stock, columns)
-  rows = list.block_rows()
+  row_words = list.row_words()
   expect list.words(4)[2] == "{listed.count(((_, given)) => given == demand.quantity)}"
-  expect rows.map(words => words[0]) == listed.map(((name, _)) => name)
+  expect row_words.map(words => words[0]) == listed.map(((name, _)) => name)
 
   for position, (name, given) in listed {
     mark = if given < demand.quantity { "only {given} of {demand.quantity}: " } else { "" }
     numbers = model_plan(sketches, name, demand).map(part => stack_name(part.0))
-    expect rows[position][6..].join(" ") == mark + numbers.join(", ")
+    expect row_words[position][6..].join(" ") == mark + numbers.join(", ")
 
     open = Screen.after(keys + home + down.repeat(position) + "\r", stock, columns)
     expect_open_plan(open, sketches, name, demand)

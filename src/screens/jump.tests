@@ -1,13 +1,8 @@
 // Right and Left in an open block, from wherever scrolling has got to.
 import extra/tui { Frame, Style }
+import ./keys { down, end, escape, left, page_down, page_up, right, up }
 import ./session { Running, frame_of }
-
-const sample: Str = embed "../../sample/quarry.csv"
-const right = "\x1b[C"
-const left = "\x1b[D"
-const down = "\x1b[B"
-const end = "\x1b[F"
-const page_down = "\x1b[6~"
+import ./stocks { block_file, sample }
 
 test "a blank row at the top isn't part of the slabs before it" {
   (keys, title) = each(
@@ -15,14 +10,14 @@ test "a blank row at the top isn't part of the slabs before it" {
     ("\r{page_down}{right}", "Slab 4, front"),
     ("m2400x900\r{page_down}{right}", "Slab 3, back"),
   )
-  top = frame_of(sample, keys, (80, 24)).text().lines()[5]
+  top = frame_of(sample, keys).text().lines()[5]
   expect top.cut_text("Slab").1 is some(rest) and "Slab{rest}".starts_with(title)
 }
 
 // What's inside the open block's border, above the legend. Blank stone is seen by its color, so
 // it's given a dot.
 fn view_of(frame: Frame) -> List<List<Char>> {
-  lines = frame.runs().map(runs => {
+  drawn = frame.runs().map(runs => {
     runs
       .map(run => if run.style.background == Style {}.background {
         run.text
@@ -32,10 +27,10 @@ fn view_of(frame: Frame) -> List<List<Char>> {
       .join("")
   })
 
-  title = lines.find_where(line => line.starts_with("╭ Block")) else panic("no block is open")
-  legend = lines.find_where(line => line.contains("░░.trim") or line.contains("░░ trim"))
+  title = drawn.find_where(line => line.starts_with("╭ Block")) else panic("no block is open")
+  legend = drawn.find_where(line => line.contains("░░.trim") or line.contains("░░ trim"))
     else panic("it has no legend")
-  lines[title + 1..legend].map(
+  drawn[title + 1..legend].map(
     line => copy line.replace("┃", " ").char_list()[2..frame.columns - 2]
   )
 }
@@ -106,8 +101,6 @@ fn expect_jumps(stock: Str, keys: Str, size: (Int, Int)) {
   }
 }
 
-const header = "block,slab,length,height,veins,trim,flaws\n"
-
 // Slab 4 has far more panels than slab 3, and a taller picture. Only some have a trim to draw.
 test "the keys count from the first slab in view, even if that's on the right" {
   set_time_limit(120s)
@@ -115,7 +108,7 @@ test "the keys count from the first slab in view, even if that's on the right" {
     "900,600,horizontal,0", "900,600,horizontal,10", "900,300,horizontal,0",
     "2800,1900,horizontal,10", "900,600,horizontal,0",
   ]
-  stock = header + List.filled_by(slabs.size, at => "A,{at + 1},{slabs[at]},\n").join("")
+  stock = block_file(slabs.map(slab => "{slab},,front"))
   expect_jumps(stock, "\r\t99\t\t800x250", (each(50, 80, 160), 20))
 }
 
@@ -142,13 +135,8 @@ test "they count from the first slab or pair in view, for any slabs and any scre
   size: (Columns, Rows),
 ) {
   set_time_limit(120s)
-  stock = header
-    + List
-      .filled_by(slabs.size, at => {
-        (shape, trim) = slabs[at]
-        "A,{at + 1},{shape.cells},horizontal,{trim.millimetres},\n"
-      })
-      .join("")
+  stock =
+    block_file(slabs.map(((shape, trim)) => "{shape.cells},horizontal,{trim.millimetres},,front"))
 
   order = match demand {
     :no_order => ""
@@ -161,7 +149,7 @@ test "they count from the first slab or pair in view, for any slabs and any scre
 
 test "a block opens at its top, wherever it or another was scrolled to" {
   (keys, name) = each(("", "CA-114"), (down, "CA-131"))
-  open = frame_of(sample, "1200x600\r{end}\x1b{keys}\r", (80, 24))
+  open = frame_of(sample, "1200x600\r{end}{escape}{keys}\r")
   expect open.text().contains("Block {name},")
     and name_in(pages_in(view_of(open)[0])[0]) == "1 front"
 }
@@ -174,9 +162,6 @@ test "the slab that was jumped to stays at the top left when the screen changes 
   }
 }
 
-const up = "\x1b[A"
-const page_up = "\x1b[5~"
-
 // The wheel turns over a picture, or over the scrollbar.
 fn wheel(button: Int) -> Text { "\x1b[<{button};{each(10, 78)};12M" }
 
@@ -187,18 +172,17 @@ test "a page is all but one of the rows in view, as far as either end" {
     (page_down.repeat(9) + up, end + up),
     (down + page_up + down, down),
   )
-  expect frame_of(sample, "\r" + keys, (80, 24)).text()
-    == frame_of(sample, "\r" + same, (80, 24)).text()
+  expect frame_of(sample, "\r" + keys).text() == frame_of(sample, "\r" + same).text()
 }
 
 test "the wheel moves three rows" {
-  turned = frame_of(sample, "\r" + wheel(65).repeat(2) + wheel(64), (80, 24))
-  expect turned.text() == frame_of(sample, "\r" + down.repeat(3), (80, 24)).text()
+  turned = frame_of(sample, "\r" + wheel(65).repeat(2) + wheel(64))
+  expect turned.text() == frame_of(sample, "\r" + down.repeat(3)).text()
 }
 
 fn thumb(keys: Str, rows: Int = 24) -> List<Int> {
-  lines = frame_of(sample, "\r" + keys, (80, rows)).text().lines()
-  List.filled_by(lines.size, at => at).filter(at => lines[at].contains("┃"))
+  drawn = frame_of(sample, "\r" + keys, (80, rows)).text().lines()
+  List.filled_by(drawn.size, at => at).filter(at => drawn[at].contains("┃"))
 }
 
 test "the scrollbar shows how far it's scrolled, unless everything fits" {

@@ -1,26 +1,10 @@
 // The list of blocks, from the keys to the screen.
 import extra/term_ui as ui
 import extra/tui { Frame }
+import ./keys { backspace, down, end, escape, page_down, page_up }
+import ./reading { heading, lines, rows, selected }
 import ./session { Running, frame_of }
-
-const sample: Str = embed "../../sample/quarry.csv"
-const header = "block,stone,slab,length,height,veins,trim,flaws\n"
-const down = "\x1b[B"
-const page_down = "\x1b[6~"
-const page_up = "\x1b[5~"
-const backspace = "\x7f"
-
-// The rows for a block of flawless slabs, each of which gives four panels of 1200x600.
-fn plain_block(name: Str, slabs: Int, stone: Str = "", first: Int = 1) -> Text {
-  List.filled_by(slabs, at => "{name},{stone},{first + at},3000,1800,horizontal,30,\n").join("")
-}
-
-// The screen's lines, without the border, the scrollbar or the spacing.
-fn lines(frame: Frame) -> List<Text> {
-  frame.text().lines().map(line => line.replace("│", "").replace("┃", "").words().list().join(" "))
-}
-
-fn selected(frame: Frame) -> Text { ui.highlighted_text(frame).trim().cut(' ').0 }
+import ./stocks { block_file, header, plain_block, sample }
 
 // Only the last four can give more than eight panels, and the first gives the fewest.
 fn thirty_blocks() -> Text {
@@ -33,37 +17,23 @@ fn thirty_blocks() -> Text {
 }
 
 test "a quantity that the selected block can't fill brings the suitable blocks into view" {
-  list = frame_of(thirty_blocks(), "1200x600\t12", (80, 24))
+  list = frame_of(thirty_blocks(), "1200x600\t12")
   expect lines(list)[6..10].map(line => "{line.cut(' ').0}") == ["B27", "B28", "B29", "B30"]
-  expect lines(frame_of(thirty_blocks(), "1200x600\t12\r", (80, 24)))[4].contains("Block B27:")
+  expect heading(frame_of(thirty_blocks(), "1200x600\t12\r")).contains("Block B27:")
 }
 
 test "the selection stays on a block that still fills the order" {
-  open = frame_of(thirty_blocks(), "1200x600\t12{down}{backspace}1\r", (80, 24))
-  expect lines(open)[4].contains("Block B28: 11 panels")
+  open = frame_of(thirty_blocks(), "1200x600\t12{down}{backspace}1\r")
+  expect heading(open).contains("Block B28: 11 panels")
 }
 
 test "it stays on a short block while the order is invalid, and for Escape" {
-  keys = "1200x600\t12\x1b[F" + each("x", "\r{backspace}3\x1b")
-  expect selected(frame_of(thirty_blocks(), keys, (80, 24))) == "B01"
+  keys = "1200x600\t12{end}" + each("x", "\r{backspace}3{escape}")
+  expect selected(frame_of(thirty_blocks(), keys)) == "B01"
 }
 
-// The words of each row in view. A row's later lines have nothing in the first column.
-fn rows(frame: Frame) -> List<Text> {
-  all = frame.text().lines()
-  titles = all.find_where(line => line.starts_with("│ Block")) else panic("there's no table")
-  var found = List<Text>()
-  for at, words in lines(frame) {
-    if at <= titles or words.is_empty() or not all[at].starts_with("│") { continue }
-    if not all[at].starts_with("│  ") {
-      found.push(words)
-    } else if edit found.last() is some(row) {
-      row.add(" {words}")
-    }
-  }
-
-  found
-}
+// The list's rows, whichever lines their words are on.
+fn unwrapped_rows(frame: Frame) -> List<Text> { rows(frame).map(row => row.replace(" / ", " ")) }
 
 fn long_names() -> Text {
   stone = "Calacatta Borghini Extra Select"
@@ -72,7 +42,7 @@ fn long_names() -> Text {
 
 test "long names are shown whole, with the first pair and any shortfall" {
   (keys, answer) = each(("", " 101+102 and 10 more"), ("\t7", " only 6 of 7 101+102 and 5 more"))
-  listed = rows(frame_of(long_names(), "m2400x900" + keys, (each(80, 60, 40), 24)))
+  listed = unwrapped_rows(frame_of(long_names(), "m2400x900" + keys, (each(80, 60, 40), 24)))
   expect listed.size == 2
   for at, row in listed {
     expect row.starts_with("Cava Gioia 2026 lot {17 + at} ") and row.ends_with(answer)
@@ -80,9 +50,9 @@ test "long names are shown whole, with the first pair and any shortfall" {
 }
 
 test "Largest goes by area, whichever slabs suit the order" {
-  stock = header + "A,,1,3000,1000,horizontal,0,\nA,,2,2000,1600,horizontal,0,"
-  expect rows(frame_of(stock, "", (80, 24))) == ["A 2 2000 × 1600"]
-  expect rows(frame_of(stock, "2500x900", (80, 24))) == ["A 2 2000 × 1600 1"]
+  stock = block_file(["3000,1000,horizontal,0,,front", "2000,1600,horizontal,0,,front"])
+  expect rows(frame_of(stock, "")) == ["A 2 2000 × 1600"]
+  expect rows(frame_of(stock, "2500x900")) == ["A 2 2000 × 1600 1"]
 }
 
 test "as the screen narrows, Stone is cut and then left out, and then Largest goes" {
@@ -100,16 +70,16 @@ test "as the screen narrows, Stone is cut and then left out, and then Largest go
 }
 
 test "on a narrow screen, each row has its first pair and any shortfall" {
-  listed = rows(frame_of(sample, "1200x600\t8m", (each(40, 50), 24)))
-  answers = [
+  listed = unwrapped_rows(frame_of(sample, "1200x600\t8m", (each(40, 50), 24)))
+  wanted = [
     ("CA-114", " 1+2"),
     ("ST-207", " 3+4"),
     ("PA-402", " only 7 of 8 1+2"),
     ("CA-131", " only 6 of 8 1+2"),
     ("NM-340", " only 3 of 8 11+12"),
   ]
-  expect listed.size == answers.size
-  for at, (name, answer) in answers {
+  expect listed.size == wanted.size
+  for at, (name, answer) in wanted {
     expect listed[at].starts_with(name) and listed[at].replace(":", "").contains(answer)
     expect listed[at].contains("only") == answer.contains("only")
   }
@@ -143,7 +113,7 @@ fn Lot.can_give(self, is_mirrored: Bool) -> Int {
   4 * if is_mirrored { @slabs / 2 } else { @slabs }
 }
 
-fn stock_of(lots: [Lot]) -> Text {
+fn file_of_lots(lots: [Lot]) -> Text {
   header
     + List
       .filled_by(lots.size, at => {
@@ -162,8 +132,8 @@ fn expect_stacks(row: Str, lot: Lot, quantity: Int, is_mirrored: Bool) {
   first = lot.first_number()
   stack = if is_mirrored { "{first}+{first + 1}" } else { "{first}" }
   words = row.replace("+ ", "+").words().list()
-  end = words.find("and") else words.size
-  at = words[..end].find_last_where(word => word.trim_suffix(",") == stack)
+  named_end = words.find("and") else words.size
+  at = words[..named_end].find_last_where(word => word.trim_suffix(",") == stack)
     else panic("{row} lacks {stack}")
   stacks = if quantity == 1 {
     lot.slabs - Int(is_mirrored)
@@ -171,8 +141,9 @@ fn expect_stacks(row: Str, lot: Lot, quantity: Int, is_mirrored: Bool) {
     min(quantity, lot.can_give(is_mirrored)).ceil_div(4)
   }
 
-  named = end - at
-  expect words[end..].join(" ") == if named == stacks { "" } else { "and {stacks - named} more" }
+  named = named_end - at
+  expect words[named_end..].join(" ")
+    == if named == stacks { "" } else { "and {stacks - named} more" }
 }
 
 test "at any width from 40 columns, a row has its answer, and its name is the last to give way" (
@@ -181,10 +152,11 @@ test "at any width from 40 columns, a row has its answer, and its name is the la
   quantity: Quantity,
   is_mirrored: Bool,
 ) {
-  list = frame_of(stock_of(lots), order_keys(quantity, is_mirrored), (columns, 30))
+  list = frame_of(file_of_lots(lots), order_keys(quantity, is_mirrored), (columns, 30))
   expect rows(list).size == lots.size
   for at, lot in lots {
-    row = rows(list).first_where(words => words.starts_with("L{at}-")) else panic("it isn't listed")
+    row = unwrapped_rows(list).first_where(words => words.starts_with("L{at}-"))
+      else panic("it isn't listed")
     expect_stacks(row, lot, quantity, is_mirrored)
     expect row.contains("only {lot.can_give(is_mirrored)} of {quantity}")
       == (lot.can_give(is_mirrored) < quantity)
@@ -202,7 +174,7 @@ test "at any width from 40 columns, an open block says if it's short" (
   quantity: Quantity,
   is_mirrored: Bool,
 ) {
-  open = frame_of(stock_of([lot]), order_keys(quantity, is_mirrored) + "\r", (columns, 12))
+  open = frame_of(file_of_lots([lot]), order_keys(quantity, is_mirrored) + "\r", (columns, 12))
   title = lines(open).first_where(line => line.contains("Block L0-")) else panic("it isn't open")
   expect title.contains("only {lot.can_give(is_mirrored)} of {quantity}")
     == (lot.can_give(is_mirrored) < quantity)
@@ -258,7 +230,7 @@ test "paging either way shows every block, however many lines each takes" (
 ) {
   set_time_limit(120s)
   lots = batches.flat_map(batch => List.filled(batch.blocks, batch.lot))
-  var running = Running.new(stock_of(lots), size)
+  var running = Running.new(file_of_lots(lots), size)
   _ = running.press(order_keys(quantity, is_mirrored))
   expect seen_by_paging(edit running, page_down).size == lots.size
   expect seen_by_paging(edit running, page_up).size == lots.size

@@ -1,31 +1,13 @@
 // Orders of several panels, from the keys to the screen.
-import ./session { frame_of }
-
-const sample: Str = embed "../../sample/quarry.csv"
-const header = "block,stone,slab,length,height,veins,trim,flaws,face\n"
-
-// The screen's lines, without the border or the spacing.
-fn lines_after(stock: Str, keys: Str, size: (Int, Int) = (80, 24)) -> List<Text> {
-  frame_of(stock, keys, size)
-    .text()
-    .lines()
-    .map(line => line.replace("│", "").words().list().join(" "))
-}
-
-fn heading(lines: [Text]) -> Str { lines[4] }
-
-// Each block's name, and what follows its largest size.
-fn rows(lines: [Text]) -> List<Text> {
-  lines[6..].filter_map(line => {
-    after_length = try line.cut_text(" × ").1
-    "{line.cut(' ').0} {after_length.cut(' ').1 else ""}"
-  })
-}
+import ./keys { down, home, left, right }
+import ./reading { answers, heading, lines, rows }
+import ./session { frame_of, screen_after }
+import ./stocks { block_file, block_rows, header, sample }
 
 test "the list has the blocks that fill the order, and then those that fall short" {
-  lines = lines_after(sample, "1200x600\t12")
-  expect heading(lines).contains("Suitable: 4 of 8 blocks")
-  expect rows(lines) == [
+  list = frame_of(sample, "1200x600\t12")
+  expect heading(list).contains("Suitable: 4 of 8 blocks")
+  expect answers(list) == [
     "CA-114 1, 2, 3, 4",
     "CA-131 1, 2, 3, 4",
     "ST-207 4, 7",
@@ -36,10 +18,10 @@ test "the list has the blocks that fill the order, and then those that fall shor
 }
 
 test "a mirrored order counts pairs" {
-  lines = lines_after(sample, "1200x600\t12c8m")
-  expect lines[2].starts_with("8 mirrored pairs of 1200 × 600 mm")
-  expect heading(lines).contains("Suitable: 2 of 8 blocks")
-  expect rows(lines) == [
+  list = frame_of(sample, "1200x600\t12c8m")
+  expect lines(list)[2].starts_with("8 mirrored pairs of 1200 × 600 mm")
+  expect heading(list).contains("Suitable: 2 of 8 blocks")
+  expect answers(list) == [
     "CA-114 1+2, 3+4, 5+6",
     "ST-207 3+4, 7+8",
     "PA-402 only 7 of 8: 1+2, 3+4",
@@ -49,10 +31,10 @@ test "a mirrored order counts pairs" {
 }
 
 test "a wider saw can leave a block short, and then the heading doesn't count it" {
-  stock = header + "A,Nero,1,2005,600,horizontal,0,,front"
-  expect rows(lines_after(stock, "1000x600\t2")) == ["A 1"]
-  lines = lines_after(stock, "1000x600\t2\t6")
-  expect heading(lines).contains("Suitable: 0 of 1 block") and rows(lines) == ["A only 1 of 2: 1"]
+  stock = block_file(["2005,600,horizontal,0,,front"])
+  expect answers(frame_of(stock, "1000x600\t2")) == ["A 1"]
+  list = frame_of(stock, "1000x600\t2\t6")
+  expect heading(list).contains("Suitable: 0 of 1 block") and answers(list) == ["A only 1 of 2: 1"]
 }
 
 test "a bad quantity or saw lists the whole sample" {
@@ -63,35 +45,30 @@ test "a bad quantity or saw lists the whole sample" {
     ("\t\t51", "Saw"),
     ("\t\t3.5", "Saw"),
   )
-  lines = lines_after(sample, "1200x600{keys}")
-  expect lines[2].starts_with("{name}: ") and heading(lines).contains("In stock: 8 blocks")
-  expect rows(lines).size == 8
+  list = frame_of(sample, "1200x600{keys}")
+  expect lines(list)[2].starts_with("{name}: ") and heading(list).contains("In stock: 8 blocks")
+  expect answers(list).size == 8
 }
 
 test "an order for one has no plan, and the saw changes none of its cuts" {
-  expect rows(lines_after(sample, "1200x600\t0\t51c\t\tc"))[0] == "CA-114 1, 2, 3, 4, 5, 6"
-  open = lines_after(sample, "1200x600\r", (80, 80))
-  expect lines_after(sample, "1200x600\r" + each("\t\t50", "\t1"), (80, 80))[2..] == open[2..]
+  expect answers(frame_of(sample, "1200x600\t0\t51c\t\tc"))[0] == "CA-114 1, 2, 3, 4, 5, 6"
+  open = lines(frame_of(sample, "1200x600\r", (80, 80)))
+  expect lines(frame_of(sample, "1200x600\r" + each("\t\t50", "\t1"), (80, 80)))[2..] == open[2..]
 }
 
 test "long names push out neither the shortfall nor the count of slabs" {
-  names = "{"A".repeat(20)},{"B".repeat(20)}"
-  stock = header + List.filled_by(50, at => "{names},{at},1000,600,horizontal,0,,front").join("\n")
-  lines = lines_after(stock, "1000x600\t99")
-  expect lines[6].ends_with("only 50 of 99") and lines[7] == "0, 1 and 48 more"
+  slabs: List<Text> = List.filled(50, "1000,600,horizontal,0,,front")
+  stock = header + block_rows("A".repeat(20), slabs, stone: "B".repeat(20), first: 0)
+  expect rows(frame_of(stock, "1000x600\t99"))[0].ends_with("only 50 of 99 / 0, 1 and 48 more")
 }
 
 const tall = (80, 120)
 
-// One block, whose slabs are numbered from 1. Each is given from its length on.
-fn block_file(slabs: [Text]) -> Text {
-  header + List.filled_by(slabs.size, at => "A,Nero,{at + 1},{slabs[at]}").join("\n")
-}
-
 // The titles and what's under them, without the pictures, for a block that's opened after the keys.
 fn captions(stock: Str, keys: Str, size: (Int, Int) = tall) -> List<Text> {
   words = ["Slab", "–", "spare", "Flaws", "Too small", "veins would", "neighbouring", "partner"]
-  lines_after(stock, keys + "\r", size)[5..].filter(line => words.any(word => line.contains(word)))
+  lines(frame_of(stock, keys + "\r", size))[5..]
+    .filter(line => words.any(word => line.contains(word)))
 }
 
 test "lengthwise is along the side that's typed first, even if it's the shorter one" {
@@ -100,28 +77,27 @@ test "lengthwise is along the side that's typed first, even if it's the shorter 
     ("600x1200", "veins along the 600 mm side", "30–630 from left, 30–1230 up"),
     ("600x1200v", "veins along the 1200 mm side", "30–1230 from left, 30–630 up"),
   )
-  expect lines_after(stock, keys)[2].ends_with(veins) and captions(stock, keys)[1] == cut
+  expect lines(frame_of(stock, keys))[2].ends_with(veins) and captions(stock, keys)[1] == cut
 }
 
 test "a block is short if it could fill the order only with flat and upright panels on one slab" {
-  stock = header + "A,,1,3000,1800,horizontal,0,,front"
-  lines = lines_after(stock, "vv1200x550\t7")
-  expect heading(lines).contains("Suitable: 0 of 1 block") and rows(lines) == ["A only 6 of 7: 1"]
-  expect heading(lines_after(stock, "vv1200x550\t7\r"))
+  stock = block_file(["3000,1800,horizontal,0,,front"])
+  list = frame_of(stock, "vv1200x550\t7")
+  expect heading(list).contains("Suitable: 0 of 1 block") and answers(list) == ["A only 6 of 7: 1"]
+  expect heading(frame_of(stock, "vv1200x550\t7\r"))
     .contains("Block A: only 6 of 7 panels from 1 slab ")
 }
 
 test "a slab that's recorded on its side is half of a pair only if the veins may run either way" {
   stock = block_file(["3000,1800,horizontal,30,,front", "1800,3000,vertical,30,,front"])
-  expect lines_after(stock, "m1200x600")[5].starts_with("No block can fill this order")
-  expect rows(lines_after(stock, "m1200x600vv")) == ["A 1+2"]
+  expect lines(frame_of(stock, "m1200x600"))[5].starts_with("No block can fill this order")
+  expect answers(frame_of(stock, "m1200x600vv")) == ["A 1+2"]
 }
 
 test "a plan comes first, with its panels numbered through it, and the other slabs are spare" {
-  stock =
-    block_file([1000, 3010, 2005, 3010, 999].map(length => "{length},600,horizontal,0,,front"))
-  expect heading(lines_after(stock, "1000x600\t5\r"))
-    .contains("Block A, Nero: 5 panels from 2 slabs")
+  slabs = [1000, 3010, 2005, 3010, 999].map(length => "{length},600,horizontal,0,,front")
+  stock = block_file(slabs, "Nero")
+  expect heading(frame_of(stock, "1000x600\t5\r")).contains("Block A, Nero: 5 panels from 2 slabs")
   expect captions(stock, "1000x600\t5") == [
     "✓ Slab 2, front, 3010 × 600 ✓ Slab 3, front, 2005 × 600",
     "1: 0–1000 from left, 0–600 up 4: 0–1000 from left, 0–600 up",
@@ -133,7 +109,7 @@ test "a plan comes first, with its panels numbered through it, and the other sla
     "Too small once it's trimmed",
   ]
   expect captions(stock, "1000x600\t2").join(" ").count("spare") == 3
-  expect heading(lines_after(stock, "1000x600\t10\r")).contains("only 9 of 10 panels from 4 slabs")
+  expect heading(frame_of(stock, "1000x600\t10\r")).contains("only 9 of 10 panels from 4 slabs")
 }
 
 fn flawed_at_both_ends() -> Text {
@@ -168,10 +144,10 @@ fn three_plain_slabs() -> List<Text> { List.filled(3, "3010,600,horizontal,0,,fr
 // The columns that are highlighted in the picture of a slab that's alone on its shelf, counted from
 // the slab's left edge.
 fn highlighted(stock: Str, keys: Str, slab: Int) -> List<Int> {
-  lines = frame_of(stock, keys + "\r", tall).text().lines()
-  title = lines.find_where(line => line.contains("Slab {slab},")) else panic("it isn't shown")
+  drawn = screen_after(keys + "\r", tall, stock).lines()
+  title = drawn.find_where(line => line.contains("Slab {slab},")) else panic("it isn't shown")
   var columns = List<Int>()
-  for line in lines[title + 2..] {
+  for line in drawn[title + 2..] {
     if line.contains("Slab") or line.contains("usable") { break }
     for column, glyph in line.char_list()[3..] {
       if glyph == '·' { columns.push_unique(column) }
@@ -183,18 +159,18 @@ fn highlighted(stock: Str, keys: Str, slab: Int) -> List<Int> {
 
 test "the third of three slabs has lost its partner to a mirrored plan, but is spare otherwise" {
   stock = block_file(three_plain_slabs())
-  expect rows(lines_after(stock, "1000x600m\t3")) == ["A 1+2"]
+  expect answers(frame_of(stock, "1000x600m\t3")) == ["A 1+2"]
   expect captions(stock, "1000x600m\t3")[4..] == ["✗ Slab 3, front, 3010 × 600", partner]
   expect highlighted(stock, "1000x600m\t3", slab: 3).is_empty()
 
-  expect rows(lines_after(stock, "1000x600\t3")) == ["A 1"]
+  expect answers(frame_of(stock, "1000x600\t3")) == ["A 1"]
   expect captions(stock, "1000x600\t3").join(" ").count("spare") == 2
 }
 
 test "three slabs in a row are each spare, though they can't all be sold as pairs" {
-  stock = header + [1, 2, 3, 4, 5].map(number => "A,,{number},3010,600,horizontal,0,,\n").join("")
-  expect rows(lines_after(stock, "m1000x600\t3")) == ["A 1+2"]
-  expect heading(lines_after(stock, "m1000x600\t3\r")).contains("Block A: 3 pairs from 2 slabs ")
+  stock = block_file(List.filled(5, "3010,600,horizontal,0,,front"))
+  expect answers(frame_of(stock, "m1000x600\t3")) == ["A 1+2"]
+  expect heading(frame_of(stock, "m1000x600\t3\r")).contains("Block A: 3 pairs from 2 slabs ")
   expect captions(stock, "m1000x600\t3")[4..]
     == [3, 4, 5].flat_map(number => ["Slab {number}, front, 3010 × 600", "spare"])
 }
@@ -222,43 +198,40 @@ test "with a millimetre more of flaw, neither slab is spare, and each has its ow
 
 test "a slab that gives no pair has its reason, and a block that gives none stays open" {
   stock = block_file(["1000,600,horizontal,0,,front", "1000,600,vertical,0,,front"])
-    + "\nA,Nero,9,1000,600,horizontal,0,,front"
-  lines = lines_after(stock, "\r1000x600m\t2", tall)
-  expect heading(lines).contains("none of 2 pairs")
-  expect lines.count(line => line == "The veins would run the wrong way") == 2
-  expect lines.count(line => line == "No neighbouring slab in stock") == 1
+    + "A,,9,1000,600,horizontal,0,,front"
+  open = frame_of(stock, "\r1000x600m\t2", tall)
+  expect heading(open).contains("none of 2 pairs")
+  expect lines(open).count(line => line == "The veins would run the wrong way") == 2
+  expect lines(open).count(line => line == "No neighbouring slab in stock") == 1
 }
 
 test "measurements are never broken inside a range" {
   columns = each(24, 31, 40, 47, 50, 56, 63, 70)
-  words = lines_after(flawed_at_both_ends(), "1000x600m\t4\r", (columns, 120)).join(" ").words()
+  words = lines(frame_of(flawed_at_both_ends(), "1000x600m\t4\r", (columns, 120))).join(" ").words()
   ranges = words.filter(word => word.contains("–"))
   expect ranges.size == 16 and ranges.count(range => range == "0–600") == 8
   expect ranges.count(range => range == "1005–2005") == 4
     and ranges.count(range => range == "2010–3010") == 2
 }
 
-const right = "\x1b[C"
-const left = "\x1b[D"
-
 test "Right and Left bring the next and the previous pair to the top, on any screen" {
   size = each((80, 24), (80, 100), (200, 50))
   keys = "1200x600\t12c8m\r"
-  expect lines_after(sample, keys, size)[5].starts_with("✓ Slab 1, back")
-  expect lines_after(sample, keys + right, size)[5].starts_with("✓ Slab 3, back")
-  expect lines_after(sample, keys + right + left, size)[5].starts_with("✓ Slab 1, back")
+  expect lines(frame_of(sample, keys, size))[5].starts_with("✓ Slab 1, back")
+  expect lines(frame_of(sample, keys + right, size))[5].starts_with("✓ Slab 3, back")
+  expect lines(frame_of(sample, keys + right + left, size))[5].starts_with("✓ Slab 1, back")
 }
 
 test "the sample's pairs give four, three and one" {
-  lines = captions(sample, "1200x600\t12c8m")
-  expect lines.map(line => line.cut_text(", back").0.cut(':').0)
+  shown = captions(sample, "1200x600\t12c8m")
+  expect shown.map(line => line.cut_text(", back").0.cut(':').0)
     == ["✓ Slab 1", "1", "2", "3", "4", "✓ Slab 3", "5", "6", "7", "✓ Slab 5", "8"]
 }
 
 // The number of the slab at the top left.
 fn top_slab(keys: Str) -> Text {
   stock = block_file(List.filled(4, "1000,300,horizontal,0,,front"))
-  lines_after(stock, keys, (80, 16))[5].cut_text("Slab ").1?.cut(',').0
+  lines(frame_of(stock, keys, (80, 16)))[5].cut_text("Slab ").1?.cut(',').0
     else panic("no title is there")
 }
 
@@ -269,7 +242,7 @@ test "they go a slab at a time, at any quantity, and stop at the ends" {
 }
 
 test "a jump starts from wherever scrolling has got to, and a new order from the top" {
-  expect top_slab("\r{right}{right}{right}\x1b[H{right}") == "2"
-  expect top_slab("\r{right}\x1b[B{right}") == "3"
+  expect top_slab("\r{right}{right}{right}{home}{right}") == "2"
+  expect top_slab("\r{right}{down}{right}") == "3"
   expect top_slab("\r{right}\t") == "2" and top_slab("\r{right}v") == "1"
 }

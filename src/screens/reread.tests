@@ -2,12 +2,10 @@
 import system { FakeDisk }
 import extra/term_ui as ui
 import extra/tui { Frame }
+import ./keys { down, escape, right }
+import ./reading { heading, lines, selected }
 import ./session { Running }
-
-const sample: Str = embed "../../sample/quarry.csv"
-const down = "\x1b[B"
-const right = "\x1b[C"
-const escape = "\x1b"
+import ./stocks { sample }
 
 with Fs, Disk, FileInfo, FileControl = FakeDisk.new()
 
@@ -24,14 +22,7 @@ fn sample_without(start: Str) -> Text {
   sample.lines().filter(line => not line.starts_with(start)).join("\n")
 }
 
-// The screen's lines, without the border or the spacing.
-fn lines(frame: Frame) -> List<Text> {
-  frame.text().lines().map(line => line.replace("│", "").words().list().join(" "))
-}
-
-fn heading(frame: Frame) -> Text { lines(frame)[4] }
 fn notice(frame: Frame) -> Text { lines(frame)[22] }
-fn selected(frame: Frame) -> Text { ui.highlighted_text(frame).trim().cut(' ').0 }
 
 test "a sold slab goes at r and not before, and the message lasts until the next key" {
   var running = started("m2400x900")
@@ -61,8 +52,8 @@ test "an open block shows a new flaw, from its top" {
 test "an open block that moves in the file stays open, and selected" {
   var running = started("m2400x900{down}\r")
   before = running.press("")
-  rows = sample.lines()
-  save((rows[..1] + rows[11..17] + rows[1..11] + rows[17..]).join("\n"))
+  file = sample.lines()
+  save((file[..1] + file[11..17] + file[1..11] + file[17..]).join("\n"))
   expect heading(running.press("r")).contains("Block ST-207")
   expect running.press("\t\t\t").text() == before.text()
 

@@ -4,6 +4,7 @@ import extra/tui { Frame }
 import ../app { App }
 import ../stock_file
 import ../view
+import ./stocks { three_blocks }
 
 // The program as it runs. Only r looks at stock.csv, so other tests need no disk.
 pub type Running { app: App, session: ui.Session }
@@ -28,7 +29,12 @@ pub fn Running.resize(edit self, size: (Int, Int)) -> Frame {
 }
 
 // Loads the stock, and returns what's on the screen after these keys.
-pub fn frame_of(stock: Str, keys: Str, size: (Int, Int)) -> Frame {
+pub fn frame_of(stock: Str, keys: Str, size: (Int, Int) = (80, 24)) -> Frame {
   var running = Running.new(stock, size)
   running.press(keys)
+}
+
+// The same as text, for the tests that mostly share one stock.
+pub fn screen_after(keys: Str, size: (Int, Int) = (80, 24), stock: Str = three_blocks) -> Text {
+  frame_of(stock, keys, size).text()
 }

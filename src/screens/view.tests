@@ -1,37 +1,11 @@
 import extra/term_ui as ui
 import extra/tui { Frame }
-import ./session { frame_of }
+import ./keys { backspace, down, end, escape, left, right }
+import ./reading { answers, rows, selected }
+import ./session { frame_of, screen_after }
+import ./stocks { block_file, three_blocks }
 
-const down = "\x1b[B"
-const end = "\x1b[F"
-const escape = "\x1b"
-const backspace = "\x7f"
-
-// Block A's slabs 1 and 2 each have room for 2000 mm, but at opposite ends.
-const stock_text = """
-  block,stone,slab,length,height,veins,trim,flaws
-  A,Carrara,1,3000,1800,horizontal,50,900 0 10 1800
-  A,Carrara,2,3000,1800,horizontal,50,2100 0 10 1800
-  A,Carrara,3,3000,1800,horizontal,50,
-  A,Carrara,5,3000,1800,horizontal,50,
-  B,Nero,1,2500,1500,vertical,20,
-  B,Nero,2,2500,1500,vertical,20,
-  C,Verde,7,2200,1400,horizontal,20,
-  """
-
-fn frame_after(keys: Str, size: (Int, Int) = (80, 24), stock: Str = stock_text) -> Frame {
-  frame_of(stock, keys, size)
-}
-
-fn screen_after(keys: Str) -> Text { frame_after(keys).text() }
-
-// Returns the table's rows, without the border or the spacing.
-fn rows_after(keys: Str) -> List<Text> {
-  screen_after(keys)
-    .lines()
-    .map(line => line.replace("│", "").words().list().join(" "))
-    .filter(line => ["A ", "B ", "C "].any(start => line.starts_with(start)))
-}
+fn rows_after(keys: Str) -> List<Text> { rows(frame_of(three_blocks, keys)) }
 
 test "every block is listed until there's a size" {
   keys = each("", "2000x")
@@ -79,7 +53,7 @@ test "every character that isn't a command goes into the size" {
     List.filled_by(95, at => Char(u8(32 + at))) + ['×', '½', '\u{2033}', '’', '–', '٢', 'é']
   )
   if key is 'c' | 'v' | 'm' | 'r' | 'q' { return }
-  expect frame_after("24{key}0", size: (80, 8)).text().contains("Size 24{key}0_")
+  expect screen_after("24{key}0", size: (80, 8)).contains("Size 24{key}0_")
 }
 
 test "the key help fits in one row of 80 columns" {
@@ -106,7 +80,7 @@ test "the screen says what the empty fields mean, and the longest usual order fi
 }
 
 test "on a narrow screen, the order takes another row and nothing in it is cut short" {
-  screen = frame_after("2400x1200\t999\t50m", size: (each(44, 60, 79), 24)).text()
+  screen = screen_after("2400x1200\t999\t50m", size: (each(44, 60, 79), 24))
   for setting in [
     "Size 2400x1200", "Quantity 999", "Saw 50_", "Veins lengthwise", "Cut mirrored pair",
   ] {
@@ -123,52 +97,45 @@ test "a bad quantity or saw is named, and no block is called suitable" {
 
 test "it says so when there's nothing to list" {
   expect screen_after("9000x600").contains("No block can fill this order")
-  expect frame_after("", stock: stock_text.lines()[0]).text().contains("has no slabs")
+  expect screen_after("", stock: three_blocks.lines()[0]).contains("has no slabs")
 }
 
-// One block, whose slabs each give one panel of 1000x600.
-fn stock_of(count: Int, names: Str = "A,Carrara") -> Text {
-  rows = List.filled_by(count, at => "{names},{at + 1},1000,600,horizontal,0,")
-  "block,stone,slab,length,height,veins,trim,flaws\n" + rows.join("\n")
-}
-
-// The words of the table's first row, from its last column on.
-fn offered(keys: Str, columns: Int, stock: Str) -> Text {
-  screen = frame_after(keys, (columns, 12), stock).text().replace("│", "")
-  row = screen.lines().first_where(line => line.starts_with(" A ")) else panic("it isn't listed")
-  row.words().list()[6..].join(" ")
+// The answer in the row of a block with this many slabs, each of which gives one panel of 1000x600.
+fn offered(keys: Str, columns: Int, slabs: Int) -> Text {
+  stock = block_file(List.filled(slabs, "1000,600,horizontal,0,,front"), "Carrara")
+  answers(frame_of(stock, keys, (columns, 12)))[0].strip_prefix("A ") else panic("it isn't listed")
 }
 
 test "a row counts the slabs or pairs that it has no room to name" {
-  expect offered("1000x600", 80, stock_of(11)) == "1, 2, 3, 4, 5, 6, 7, 8, 9, 10, 11"
-  expect offered("1000x600", 80, stock_of(20)) == "1, 2, 3, 4, 5, 6, 7, 8, 9, 10, 11 and 9 more"
-  expect offered("1000x600m", 80, stock_of(20)) == "1+2, 2+3, 3+4, 4+5, 5+6, 6+7 and 13 more"
+  expect offered("1000x600", 80, slabs: 11) == "1, 2, 3, 4, 5, 6, 7, 8, 9, 10, 11"
+  expect offered("1000x600", 80, slabs: 20) == "1, 2, 3, 4, 5, 6, 7, 8, 9, 10, 11 and 9 more"
+  expect offered("1000x600m", 80, slabs: 20) == "1+2, 2+3, 3+4, 4+5, 5+6, 6+7 and 13 more"
 }
 
 test "at any width, those that are named and those that are counted add up" {
-  (named, rest) = offered("1000x600", each(50..=80), stock_of(12)).cut_text("and ")
+  (named, rest) = offered("1000x600", each(50..=80), slabs: 12).cut_text("and ")
   counted = (rest else "0").trim_suffix(" more").to_int() else panic("the count is cut short")
   numbers = List.filled_by(12 - counted, at => "{at + 1}")
   expect named.trim() == numbers.join(", ")
 }
 
 test "the selection stays on its block as the list narrows" {
-  expect ui.highlighted_text(frame_after("{down}{down}2000x600")).contains("Verde")
+  expect selected(frame_of(three_blocks, "{down}{down}2000x600")) == "C"
 }
 
 test "Enter opens the selected block, and Escape goes back to it" {
   expect screen_after("2000x600{down}\r").contains("Block C, Verde: 1 suitable slab")
-  expect ui.highlighted_text(frame_after("2000x600{down}\r{escape}")).contains("Verde")
+  expect selected(frame_of(three_blocks, "2000x600{down}\r{escape}")) == "C"
   expect screen_after("9000x600\r") == screen_after("9000x600")
 }
 
 test "Escape goes back to the open block, even if it left the list for a while" {
   keys = "2000x600{down}\r" + each("vvv", "mm", "0{backspace}")
-  expect ui.highlighted_text(frame_after(keys + escape)).contains("Verde")
+  expect selected(frame_of(three_blocks, keys + escape)) == "C"
 }
 
 test "an open block draws each slab, with where to cut it" {
-  screen = frame_after("2000x600\r", size: (80, 50)).text()
+  screen = screen_after("2000x600\r", size: (80, 50))
   for number in [1, 2, 3, 5] {
     expect screen.contains("✓ Slab {number}, front, 3000 × 1800")
   }
@@ -185,12 +152,12 @@ test "a block can be looked at before there's an order" {
 }
 
 test "a pair is opened like a book, with its panels mirrored about the spine" {
-  lines = screen_after("2000x600m\r").lines()
-  expect lines[5].contains("✓ Slab 2, back, 3000 × 1800 ✓ Slab 3, front, 3000 × 1800")
-  expect lines[6].contains("50–2050 from right, 50–650 up 50–2050 from left, 50–650 up")
+  drawn = screen_after("2000x600m\r").lines()
+  expect drawn[5].contains("✓ Slab 2, back, 3000 × 1800 ✓ Slab 3, front, 3000 × 1800")
+  expect drawn[6].contains("50–2050 from right, 50–650 up 50–2050 from left, 50–650 up")
 
   spine = 39
-  panel_rows = lines.filter(line => line.contains("═══")).map(line => line.char_list())
+  panel_rows = drawn.filter(line => line.contains("═══")).map(line => line.char_list())
   expect panel_rows.size >= 3
   for cells in panel_rows {
     for step in 1..=37 {
@@ -200,7 +167,7 @@ test "a pair is opened like a book, with its panels mirrored about the spine" {
 }
 
 test "the pairs and slabs that don't suit are further down, with their reasons" {
-  screen = frame_after("2000x600m\r", size: (80, 60)).text()
+  screen = screen_after("2000x600m\r", size: (80, 60))
   expect screen.contains("✗ Slab 1, back") and screen.contains("Flaws are in the way")
   expect screen_after("2000x600m\r{end}").contains("No neighbouring slab in stock")
 }
@@ -211,9 +178,8 @@ test "an open block follows the order as it changes, from the top" {
 }
 
 test "a slab that was measured on its back is shown from the back" {
-  stock = "block,slab,length,height,veins,trim,flaws,face\n"
-    + "A,1,3000,1800,horizontal,50,2500 0 500 1800,back"
-  screen = frame_after("2000x600\r", stock: stock).text()
+  stock = block_file(["3000,1800,horizontal,50,2500 0 500 1800,back"])
+  screen = screen_after("2000x600\r", stock: stock)
   expect screen.contains("Slab 1, back") and screen.contains("500–2500 from right")
   expect screen.contains("══╳╳")
 }
@@ -223,21 +189,20 @@ type Press = Int where 0 <= it < 17
 
 test "no keys or screen size make it panic" (presses: List<Press>, columns: Side, rows: Side) {
   keys = ["1", "600", "x", "2000x600", "c", "v", "m", "\r", escape, backspace, down, end][..]
-    + ["\t", "\x1b[C", "\x1b[D", "2000x600\t12\r", "90x60\t999\r"]
-  _ = frame_after(presses.first_items(12).map(press => keys[press]).join(""), (columns, rows / 3))
+    + ["\t", right, left, "2000x600\t12\r", "90x60\t999\r"]
+  _ = screen_after(presses.first_items(12).map(press => keys[press]).join(""), (columns, rows / 3))
 }
 
 test "scrolling reaches every slab of a large block" {
   set_time_limit(120s)
   (mirror_key, face) = each(("", "front"), ("m", "back"))
-  var stock = "block,slab,length,height,veins,trim,flaws\n"
-  for number in 1..=10 { stock.add("A,{number},3000,1800,horizontal,50,\n") }
 
   // Slab 12 suits no order, and comes last, in a row of its own.
-  stock.add("A,12,100,100,horizontal,0,\n")
+  stock = block_file(List.filled(10, "3000,1800,horizontal,50,,front"))
+    + "A,,12,100,100,horizontal,0,,front"
   var seen = ""
   for presses in 0..=160 by 8 {
-    seen.add(frame_after("2000x600{mirror_key}\r{down.repeat(presses)}", stock: stock).text())
+    seen.add(screen_after("2000x600{mirror_key}\r{down.repeat(presses)}", stock: stock))
   }
 
   for number in 1..=9 { expect seen.contains("✓ Slab {number}, {face}") }
@@ -245,8 +210,7 @@ test "scrolling reaches every slab of a large block" {
 }
 
 test "on a narrow screen, the numbers wrap and none is cut short" {
-  words = frame_after("2000x600\r", size: (each(24, 30, 40, 50, 60), 40))
-    .text()
+  words = screen_after("2000x600\r", size: (each(24, 30, 40, 50, 60), 40))
     .replace("–", " ")
     .words()
     .map(word => "{word}")
