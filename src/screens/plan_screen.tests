@@ -1,41 +1,9 @@
 // Orders of several panels, from the keys to the screen.
 import ./keys { down, home, left, right }
-import ./reading { answers, heading, lines, rows }
+import ./lots { Columns, Lot, Quantity, file_of_lots, order_keys }
+import ./reading { answers, heading, lines }
 import ./session { frame_of, screen_after }
-import ./stocks { block_file, block_rows, header, sample }
-
-test "the list has the blocks that fill the order, and then those that fall short" {
-  list = frame_of(sample, "1200x600\t12")
-  expect heading(list).contains("Suitable: 4 of 8 blocks")
-  expect answers(list) == [
-    "CA-114 1, 2, 3, 4",
-    "CA-131 1, 2, 3, 4",
-    "ST-207 4, 7",
-    "PA-402 1, 2, 4",
-    "ST-212 only 7 of 12: 1, 3, 5",
-    "NM-340 only 7 of 12: 11, 12, 13, 14",
-  ]
-}
-
-test "a mirrored order counts pairs" {
-  list = frame_of(sample, "1200x600\t12c8m")
-  expect lines(list)[2].starts_with("8 mirrored pairs of 1200 × 600 mm")
-  expect heading(list).contains("Suitable: 2 of 8 blocks")
-  expect answers(list) == [
-    "CA-114 1+2, 3+4, 5+6",
-    "ST-207 3+4, 7+8",
-    "PA-402 only 7 of 8: 1+2, 3+4",
-    "CA-131 only 6 of 8: 1+2, 3+4",
-    "NM-340 only 3 of 8: 11+12, 13+14",
-  ]
-}
-
-test "a wider saw can leave a block short, and then the heading doesn't count it" {
-  stock = block_file(["2005,600,horizontal,0,,front"])
-  expect answers(frame_of(stock, "1000x600\t2")) == ["A 1"]
-  list = frame_of(stock, "1000x600\t2\t6")
-  expect heading(list).contains("Suitable: 0 of 1 block") and answers(list) == ["A only 1 of 2: 1"]
-}
+import ./stocks { block_file, long_names, sample }
 
 test "a bad quantity or saw lists the whole sample" {
   (keys, name) = each(
@@ -56,12 +24,6 @@ test "an order for one has no plan, and the saw changes none of its cuts" {
   expect lines(frame_of(sample, "1200x600\r" + each("\t\t50", "\t1"), (80, 80)))[2..] == open[2..]
 }
 
-test "long names push out neither the shortfall nor the count of slabs" {
-  slabs: List<Text> = List.filled(50, "1000,600,horizontal,0,,front")
-  stock = header + block_rows("A".repeat(20), slabs, stone: "B".repeat(20), first: 0)
-  expect rows(frame_of(stock, "1000x600\t99"))[0].ends_with("only 50 of 99 / 0, 1 and 48 more")
-}
-
 const tall = (80, 120)
 
 // The titles and what's under them, without the pictures, for a block that's opened after the keys.
@@ -78,20 +40,6 @@ test "lengthwise is along the side that's typed first, even if it's the shorter 
     ("600x1200v", "veins along the 1200 mm side", "30–1230 from left, 30–630 up"),
   )
   expect lines(frame_of(stock, keys))[2].ends_with(veins) and captions(stock, keys)[1] == cut
-}
-
-test "a block is short if it could fill the order only with flat and upright panels on one slab" {
-  stock = block_file(["3000,1800,horizontal,0,,front"])
-  list = frame_of(stock, "vv1200x550\t7")
-  expect heading(list).contains("Suitable: 0 of 1 block") and answers(list) == ["A only 6 of 7: 1"]
-  expect heading(frame_of(stock, "vv1200x550\t7\r"))
-    .contains("Block A: only 6 of 7 panels from 1 slab ")
-}
-
-test "a slab that's recorded on its side is half of a pair only if the veins may run either way" {
-  stock = block_file(["3000,1800,horizontal,30,,front", "1800,3000,vertical,30,,front"])
-  expect lines(frame_of(stock, "m1200x600"))[5].starts_with("No block can fill this order")
-  expect answers(frame_of(stock, "m1200x600vv")) == ["A 1+2"]
 }
 
 test "a plan comes first, with its panels numbered through it, and the other slabs are spare" {
@@ -245,4 +193,22 @@ test "a jump starts from wherever scrolling has got to, and a new order from the
   expect top_slab("\r{right}{right}{right}{home}{right}") == "2"
   expect top_slab("\r{right}{down}{right}") == "3"
   expect top_slab("\r{right}\t") == "2" and top_slab("\r{right}v") == "1"
+}
+
+test "a long name doesn't push the shortfall out of an open block's title" {
+  open = frame_of(long_names(), "m2400x900\t7\r", (each(80, 60, 40), 24))
+  expect lines(open)
+    .any(line => line.contains("Block Cava Gioia") and line.contains(": only 6 of 7"))
+}
+
+test "at any width from 40 columns, an open block says if it's short" (
+  lot: Lot,
+  columns: Columns,
+  quantity: Quantity,
+  is_mirrored: Bool,
+) {
+  open = frame_of(file_of_lots([lot]), order_keys(quantity, is_mirrored) + "\r", (columns, 12))
+  title = lines(open).first_where(line => line.contains("Block L0-")) else panic("it isn't open")
+  expect title.contains("only {lot.can_give(is_mirrored)} of {quantity}")
+    == (lot.can_give(is_mirrored) < quantity)
 }

@@ -27,3 +27,8 @@ pub fn plain_block(name: Str, slabs: Int, stone: Str = "", first: Int = 1) -> Te
 
 // A whole file, which has just block A.
 pub fn block_file(slabs: [Text], stone: Str = "") -> Text { header + block_rows("A", slabs, stone) }
+
+pub fn long_names() -> Text {
+  stone = "Calacatta Borghini Extra Select"
+  header + [17, 18].map(lot => plain_block("Cava Gioia 2026 lot {lot}", 12, stone, 101)).join("")
+}

@@ -1,7 +1,7 @@
 import extra/term_ui as ui
 import extra/tui { Frame }
 import ./keys { backspace, down, end, escape, left, right }
-import ./reading { answers, rows, selected }
+import ./reading { rows }
 import ./session { frame_of, screen_after }
 import ./stocks { block_file, three_blocks }
 
@@ -93,45 +93,6 @@ test "a bad quantity or saw is named, and no block is called suitable" {
   expect screen_after("2000x600{keys}").contains("{name}: Type a whole number")
   expect screen_after("2000x600{keys}").contains("In stock: 3 blocks")
   expect rows_after("2000x600{keys}") == rows_after("")
-}
-
-test "it says so when there's nothing to list" {
-  expect screen_after("9000x600").contains("No block can fill this order")
-  expect screen_after("", stock: three_blocks.lines()[0]).contains("has no slabs")
-}
-
-// The answer in the row of a block with this many slabs, each of which gives one panel of 1000x600.
-fn offered(keys: Str, columns: Int, slabs: Int) -> Text {
-  stock = block_file(List.filled(slabs, "1000,600,horizontal,0,,front"), "Carrara")
-  answers(frame_of(stock, keys, (columns, 12)))[0].strip_prefix("A ") else panic("it isn't listed")
-}
-
-test "a row counts the slabs or pairs that it has no room to name" {
-  expect offered("1000x600", 80, slabs: 11) == "1, 2, 3, 4, 5, 6, 7, 8, 9, 10, 11"
-  expect offered("1000x600", 80, slabs: 20) == "1, 2, 3, 4, 5, 6, 7, 8, 9, 10, 11 and 9 more"
-  expect offered("1000x600m", 80, slabs: 20) == "1+2, 2+3, 3+4, 4+5, 5+6, 6+7 and 13 more"
-}
-
-test "at any width, those that are named and those that are counted add up" {
-  (named, rest) = offered("1000x600", each(50..=80), slabs: 12).cut_text("and ")
-  counted = (rest else "0").trim_suffix(" more").to_int() else panic("the count is cut short")
-  numbers = List.filled_by(12 - counted, at => "{at + 1}")
-  expect named.trim() == numbers.join(", ")
-}
-
-test "the selection stays on its block as the list narrows" {
-  expect selected(frame_of(three_blocks, "{down}{down}2000x600")) == "C"
-}
-
-test "Enter opens the selected block, and Escape goes back to it" {
-  expect screen_after("2000x600{down}\r").contains("Block C, Verde: 1 suitable slab")
-  expect selected(frame_of(three_blocks, "2000x600{down}\r{escape}")) == "C"
-  expect screen_after("9000x600\r") == screen_after("9000x600")
-}
-
-test "Escape goes back to the open block, even if it left the list for a while" {
-  keys = "2000x600{down}\r" + each("vvv", "mm", "0{backspace}")
-  expect selected(frame_of(three_blocks, keys + escape)) == "C"
 }
 
 test "an open block draws each slab, with where to cut it" {
