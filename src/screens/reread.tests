@@ -1,6 +1,5 @@
 // The stock file is edited while the program runs, from the keys to the screen.
 import system { FakeDisk }
-import extra/term_ui as ui
 import extra/tui { Frame }
 import ./keys { down, escape, right }
 import ./reading { heading, lines, selected }

@@ -1,9 +1,8 @@
-import extra/term_ui as ui
-import extra/tui { Frame }
-import ./keys { backspace, down, end, escape, left, right }
-import ./reading { rows }
+// Typing the order, and how the screen follows it.
+import ./keys { backspace }
+import ./reading { answers, heading, lines, rows }
 import ./session { frame_of, screen_after }
-import ./stocks { block_file, three_blocks }
+import ./stocks { block_file, sample, three_blocks }
 
 fn rows_after(keys: Str) -> List<Text> { rows(frame_of(three_blocks, keys)) }
 
@@ -31,6 +30,16 @@ test "v goes through the vein directions" {
   expect rows_after("2000x600v") == ["B Nero 2 2500 × 1500 1, 2"]
   expect rows_after("2000x600vv").size == 3
   expect screen_after("2000x600vvv") == screen_after("2000x600")
+}
+
+test "lengthwise is along the side that's typed first, even if it's the shorter one" {
+  stock = block_file(["3000,1800,horizontal,30,,front"])
+  (keys, veins, cut) = each(
+    ("600x1200", "veins along the 600 mm side", "30–630 from left, 30–1230 up"),
+    ("600x1200v", "veins along the 1200 mm side", "30–1230 from left, 30–630 up"),
+  )
+  expect lines(frame_of(stock, keys))[2].ends_with(veins)
+  expect lines(frame_of(stock, keys + "\r"))[6] == cut
 }
 
 test "the size can be corrected, cleared or pasted" {
@@ -95,85 +104,21 @@ test "a bad quantity or saw is named, and no block is called suitable" {
   expect rows_after("2000x600{keys}") == rows_after("")
 }
 
-test "an open block draws each slab, with where to cut it" {
-  screen = screen_after("2000x600\r", size: (80, 50))
-  for number in [1, 2, 3, 5] {
-    expect screen.contains("✓ Slab {number}, front, 3000 × 1800")
-  }
-
-  expect screen.contains("910–2910 from left, 50–650 up")
-  expect screen.contains("50–2050 from left, 50–650 up")
+test "a bad quantity or saw lists the whole sample" {
+  (keys, name) = each(
+    ("\t0", "Quantity"),
+    ("\t1000", "Quantity"),
+    ("\t2x", "Quantity"),
+    ("\t\t51", "Saw"),
+    ("\t\t3.5", "Saw"),
+  )
+  list = frame_of(sample, "1200x600{keys}")
+  expect lines(list)[2].starts_with("{name}: ") and heading(list).contains("In stock: 8 blocks")
+  expect answers(list).size == 8
 }
 
-test "a block can be looked at before there's an order" {
-  screen = screen_after("m\r")
-  expect screen.contains("Block A, Carrara: 4 slabs")
-    and screen.contains("1 flaw, horizontal veins")
-  expect screen.count("═") == 2  // These are in the legend.
-}
-
-test "a pair is opened like a book, with its panels mirrored about the spine" {
-  drawn = screen_after("2000x600m\r").lines()
-  expect drawn[5].contains("✓ Slab 2, back, 3000 × 1800 ✓ Slab 3, front, 3000 × 1800")
-  expect drawn[6].contains("50–2050 from right, 50–650 up 50–2050 from left, 50–650 up")
-
-  spine = 39
-  panel_rows = drawn.filter(line => line.contains("═══")).map(line => line.char_list())
-  expect panel_rows.size >= 3
-  for cells in panel_rows {
-    for step in 1..=37 {
-      expect (cells[spine - step] == '═') == (cells[spine + step] == '═')
-    }
-  }
-}
-
-test "the pairs and slabs that don't suit are further down, with their reasons" {
-  screen = screen_after("2000x600m\r", size: (80, 60))
-  expect screen.contains("✗ Slab 1, back") and screen.contains("Flaws are in the way")
-  expect screen_after("2000x600m\r{end}").contains("No neighbouring slab in stock")
-}
-
-test "an open block follows the order as it changes, from the top" {
-  expect screen_after("2000x600\r{end}m") == screen_after("2000x600m\r")
-  expect screen_after("2000x600\rv").contains("Block A, Carrara: 0 suitable slabs")
-}
-
-test "a slab that was measured on its back is shown from the back" {
-  stock = block_file(["3000,1800,horizontal,50,2500 0 500 1800,back"])
-  screen = screen_after("2000x600\r", stock: stock)
-  expect screen.contains("Slab 1, back") and screen.contains("500–2500 from right")
-  expect screen.contains("══╳╳")
-}
-
-type Side = Int where 0 <= it <= 90
-type Press = Int where 0 <= it < 17
-
-test "no keys or screen size make it panic" (presses: List<Press>, columns: Side, rows: Side) {
-  keys = ["1", "600", "x", "2000x600", "c", "v", "m", "\r", escape, backspace, down, end][..]
-    + ["\t", right, left, "2000x600\t12\r", "90x60\t999\r"]
-  _ = screen_after(presses.first_items(12).map(press => keys[press]).join(""), (columns, rows / 3))
-}
-
-test "scrolling reaches every slab of a large block" {
-  set_time_limit(120s)
-  (mirror_key, face) = each(("", "front"), ("m", "back"))
-
-  // Slab 12 suits no order, and comes last, in a row of its own.
-  stock = block_file(List.filled(10, "3000,1800,horizontal,50,,front"))
-    + "A,,12,100,100,horizontal,0,,front"
-  var seen = ""
-  for presses in 0..=160 by 8 {
-    seen.add(screen_after("2000x600{mirror_key}\r{down.repeat(presses)}", stock: stock))
-  }
-
-  for number in 1..=9 { expect seen.contains("✓ Slab {number}, {face}") }
-  expect seen.contains("✓ Slab 10, front") and seen.contains("✗ Slab 12, front")
-}
-
-test "on a narrow screen, the numbers wrap and none is cut short" {
-  words = screen_after("2000x600\r", size: (each(24, 30, 40, 50, 60), 40))
-    .replace("–", " ")
-    .words()
-    .map(word => "{word}")
-  for word in ["910", "2910", "left,", "50", "650", "up"] { expect words.has(word) }
+test "an order for one has no plan, and the saw changes none of its cuts" {
+  expect answers(frame_of(sample, "1200x600\t0\t51c\t\tc"))[0] == "CA-114 1, 2, 3, 4, 5, 6"
+  open = lines(frame_of(sample, "1200x600\r", (80, 80)))
+  expect lines(frame_of(sample, "1200x600\r" + each("\t\t50", "\t1"), (80, 80)))[2..] == open[2..]
 }

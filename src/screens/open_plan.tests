@@ -1,28 +1,8 @@
-// Orders of several panels, from the keys to the screen.
-import ./keys { down, home, left, right }
+// What an open block shows for an order of several: its title, its plan and its other slabs.
 import ./lots { Columns, Lot, Quantity, file_of_lots, order_keys }
 import ./reading { answers, heading, lines }
 import ./session { frame_of, screen_after }
 import ./stocks { block_file, long_names, sample }
-
-test "a bad quantity or saw lists the whole sample" {
-  (keys, name) = each(
-    ("\t0", "Quantity"),
-    ("\t1000", "Quantity"),
-    ("\t2x", "Quantity"),
-    ("\t\t51", "Saw"),
-    ("\t\t3.5", "Saw"),
-  )
-  list = frame_of(sample, "1200x600{keys}")
-  expect lines(list)[2].starts_with("{name}: ") and heading(list).contains("In stock: 8 blocks")
-  expect answers(list).size == 8
-}
-
-test "an order for one has no plan, and the saw changes none of its cuts" {
-  expect answers(frame_of(sample, "1200x600\t0\t51c\t\tc"))[0] == "CA-114 1, 2, 3, 4, 5, 6"
-  open = lines(frame_of(sample, "1200x600\r", (80, 80)))
-  expect lines(frame_of(sample, "1200x600\r" + each("\t\t50", "\t1"), (80, 80)))[2..] == open[2..]
-}
 
 const tall = (80, 120)
 
@@ -31,15 +11,6 @@ fn captions(stock: Str, keys: Str, size: (Int, Int) = tall) -> List<Text> {
   words = ["Slab", "–", "spare", "Flaws", "Too small", "veins would", "neighbouring", "partner"]
   lines(frame_of(stock, keys + "\r", size))[5..]
     .filter(line => words.any(word => line.contains(word)))
-}
-
-test "lengthwise is along the side that's typed first, even if it's the shorter one" {
-  stock = block_file(["3000,1800,horizontal,30,,front"])
-  (keys, veins, cut) = each(
-    ("600x1200", "veins along the 600 mm side", "30–630 from left, 30–1230 up"),
-    ("600x1200v", "veins along the 1200 mm side", "30–1230 from left, 30–630 up"),
-  )
-  expect lines(frame_of(stock, keys))[2].ends_with(veins) and captions(stock, keys)[1] == cut
 }
 
 test "a plan comes first, with its panels numbered through it, and the other slabs are spare" {
@@ -162,37 +133,10 @@ test "measurements are never broken inside a range" {
     and ranges.count(range => range == "2010–3010") == 2
 }
 
-test "Right and Left bring the next and the previous pair to the top, on any screen" {
-  size = each((80, 24), (80, 100), (200, 50))
-  keys = "1200x600\t12c8m\r"
-  expect lines(frame_of(sample, keys, size))[5].starts_with("✓ Slab 1, back")
-  expect lines(frame_of(sample, keys + right, size))[5].starts_with("✓ Slab 3, back")
-  expect lines(frame_of(sample, keys + right + left, size))[5].starts_with("✓ Slab 1, back")
-}
-
 test "the sample's pairs give four, three and one" {
   shown = captions(sample, "1200x600\t12c8m")
   expect shown.map(line => line.cut_text(", back").0.cut(':').0)
     == ["✓ Slab 1", "1", "2", "3", "4", "✓ Slab 3", "5", "6", "7", "✓ Slab 5", "8"]
-}
-
-// The number of the slab at the top left.
-fn top_slab(keys: Str) -> Text {
-  stock = block_file(List.filled(4, "1000,300,horizontal,0,,front"))
-  lines(frame_of(stock, keys, (80, 16)))[5].cut_text("Slab ").1?.cut(',').0
-    else panic("no title is there")
-}
-
-test "they go a slab at a time, at any quantity, and stop at the ends" {
-  keys = each("", "1000x300", "1000x300\t3") + "\r"
-  expect [1, 2, 3, 4].map(presses => top_slab(keys + right.repeat(presses))) == ["2", "3", "4", "4"]
-  expect top_slab(keys + right.repeat(4) + left) == "3" and top_slab(keys + left) == "1"
-}
-
-test "a jump starts from wherever scrolling has got to, and a new order from the top" {
-  expect top_slab("\r{right}{right}{right}{home}{right}") == "2"
-  expect top_slab("\r{right}{down}{right}") == "3"
-  expect top_slab("\r{right}\t") == "2" and top_slab("\r{right}v") == "1"
 }
 
 test "a long name doesn't push the shortfall out of an open block's title" {

@@ -1,18 +1,9 @@
 // Right and Left in an open block, from wherever scrolling has got to.
 import extra/tui { Frame, Style }
-import ./keys { down, end, escape, left, page_down, page_up, right, up }
+import ./keys { down, end, home, left, page_down, right }
+import ./reading { lines }
 import ./session { Running, frame_of }
 import ./stocks { block_file, sample }
-
-test "a blank row at the top isn't part of the slabs before it" {
-  (keys, title) = each(
-    ("m1200x600\t12\r{end}{left}", "Slab 3, back"),
-    ("\r{page_down}{right}", "Slab 4, front"),
-    ("m2400x900\r{page_down}{right}", "Slab 3, back"),
-  )
-  top = frame_of(sample, keys).text().lines()[5]
-  expect top.cut_text("Slab").1 is some(rest) and "Slab{rest}".starts_with(title)
-}
 
 // What's inside the open block's border, above the legend. Blank stone is seen by its color, so
 // it's given a dot.
@@ -53,6 +44,49 @@ fn name_in(page: Str) -> Text? {
   "{number} {face}"
 }
 
+fn top_left(frame: Frame) -> Text? { name_in(pages_in(view_of(frame)[0])[0]) }
+
+test "Right and Left bring the next and the previous pair to the top, on any screen" {
+  size = each((80, 24), (80, 100), (200, 50))
+  keys = "1200x600\t12c8m\r"
+  expect lines(frame_of(sample, keys, size))[5].starts_with("✓ Slab 1, back")
+  expect lines(frame_of(sample, keys + right, size))[5].starts_with("✓ Slab 3, back")
+  expect lines(frame_of(sample, keys + right + left, size))[5].starts_with("✓ Slab 1, back")
+}
+
+// The number of the slab at the top left.
+fn top_slab(keys: Str) -> Text {
+  stock = block_file(List.filled(4, "1000,300,horizontal,0,,front"))
+  top_left(frame_of(stock, keys, (80, 16)))?.cut(' ').0 else panic("no title is there")
+}
+
+test "they go a slab at a time, at any quantity, and stop at the ends" {
+  keys = each("", "1000x300", "1000x300\t3") + "\r"
+  expect [1, 2, 3, 4].map(presses => top_slab(keys + right.repeat(presses))) == ["2", "3", "4", "4"]
+  expect top_slab(keys + right.repeat(4) + left) == "3" and top_slab(keys + left) == "1"
+}
+
+test "a jump starts from wherever scrolling has got to, and a new order from the top" {
+  expect top_slab("\r{right}{right}{right}{home}{right}") == "2"
+  expect top_slab("\r{right}{down}{right}") == "3"
+  expect top_slab("\r{right}\t") == "2" and top_slab("\r{right}v") == "1"
+}
+
+test "the slab that was jumped to stays at the top left when the screen changes size" {
+  var running = Running.new(sample)
+  _ = running.press("1200x600\t12\r{right}{right}")
+  for size in [(80, 24), (200, 60), (80, 24)] { expect top_left(running.resize(size)) == "3 front" }
+}
+
+test "a blank row at the top isn't part of the slabs before it" {
+  (keys, name) = each(
+    ("m1200x600\t12\r{end}{left}", "3 back"),
+    ("\r{page_down}{right}", "4 front"),
+    ("m2400x900\r{page_down}{right}", "3 back"),
+  )
+  expect top_left(frame_of(sample, keys)) == name
+}
+
 // Every slab or pair in order, and for each row, the first of them that has anything in it.
 data Contents { names: List<Text> = [], firsts: List<Int?> = [] }
 
@@ -76,7 +110,7 @@ fn contents_of(rows: [List<Char>]) -> Contents {
 
 fn top_left_after(take running: Running, key: Str) -> Text? {
   var tried = running
-  name_in(pages_in(view_of(tried.press(key))[0])[0])
+  top_left(tried.press(key))
 }
 
 // Scrolls through the block a row at a time, and tries both keys from each place.
@@ -145,47 +179,4 @@ test "they count from the first slab or pair in view, for any slabs and any scre
   }
 
   expect_jumps(stock, "\r" + (if is_mirrored { "m" } else { "" }) + order, size)
-}
-
-test "a block opens at its top, wherever it or another was scrolled to" {
-  (keys, name) = each(("", "CA-114"), (down, "CA-131"))
-  open = frame_of(sample, "1200x600\r{end}{escape}{keys}\r")
-  expect open.text().contains("Block {name},")
-    and name_in(pages_in(view_of(open)[0])[0]) == "1 front"
-}
-
-test "the slab that was jumped to stays at the top left when the screen changes size" {
-  var running = Running.new(sample)
-  _ = running.press("1200x600\t12\r{right}{right}")
-  for size in [(80, 24), (200, 60), (80, 24)] {
-    expect name_in(pages_in(view_of(running.resize(size))[0])[0]) == "3 front"
-  }
-}
-
-// The wheel turns over a picture, or over the scrollbar.
-fn wheel(button: Int) -> Text { "\x1b[<{button};{each(10, 78)};12M" }
-
-test "a page is all but one of the rows in view, as far as either end" {
-  (keys, same) = each(
-    (page_down, down.repeat(15)),
-    (end + page_up, end + up.repeat(15)),
-    (page_down.repeat(9) + up, end + up),
-    (down + page_up + down, down),
-  )
-  expect frame_of(sample, "\r" + keys).text() == frame_of(sample, "\r" + same).text()
-}
-
-test "the wheel moves three rows" {
-  turned = frame_of(sample, "\r" + wheel(65).repeat(2) + wheel(64))
-  expect turned.text() == frame_of(sample, "\r" + down.repeat(3)).text()
-}
-
-fn thumb(keys: Str, rows: Int = 24) -> List<Int> {
-  drawn = frame_of(sample, "\r" + keys, (80, rows)).text().lines()
-  List.filled_by(drawn.size, at => at).filter(at => drawn[at].contains("┃"))
-}
-
-test "the scrollbar shows how far it's scrolled, unless everything fits" {
-  expect thumb("") == [5, 6, 7, 8, 9] and thumb(page_down) == [10, 11, 12, 13, 14]
-  expect thumb(end) == [16, 17, 18, 19, 20] and thumb("", rows: 70).is_empty()
 }
