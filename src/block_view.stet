@@ -1,5 +1,5 @@
 // The screen for an open block, which draws each slab, or each pair as an open book.
-import bytes { encode_to, try_decode }
+import bytes { Bytes, encode_to, try_decode }
 import extra/term_ui as ui
 import extra/tui { Run, Style }
 import ./cutting { can_cut }
@@ -23,7 +23,8 @@ const around_title = 4
 
 // The finding that Right or Left last brought to the top, which a shelf starts with, and the row
 // that's there now.
-type Position = (Size?, Place)
+data Position { jumped_to: Size? = none, top: Place = Place {} }
+Position is Bytes
 
 // Whether one of the findings has this outcome, and is shown by this face of this slab.
 spec fn is_found(
@@ -82,29 +83,29 @@ fn gallery(block: Block, findings: [Finding], shows_pairs: Bool, columns: Size, 
   page_width = max(columns / pages_abreast - 1, 1)  // This leaves gaps, and room for a scrollbar.
   scale = picture.scale_to_fit(block.slabs, page_width, rows - rows_for_caption(findings, rows))
 
-  start: Position = (none, (0, 0))
-  ui.with_state("slabs", "", start, try_decode<Position>, encode_to<Position>, (edit at) => {
-    (jumped_to, (top_shelf, _)) = at
-    shelves = Shelves.starting_one_at(jumped_to else 0, abreast, findings.size)
+  ui.with_state("slabs", "", Position {}, try_decode<Position>, encode_to<Position>, (edit at) => {
+    shelves = Shelves.starting_one_at(at.jumped_to else 0, abreast, findings.size)
 
     // After a jump, the last shelf fills the screen, so that any of them can be at the top.
-    padding = if jumped_to is none { 0 } else { rows - caption_rows }
+    padding = if at.jumped_to is none { 0 } else { rows - caption_rows }
+    var heights = Map<Int, Int>()
     first_seen = scrolling.show(
-      edit at.1,
+      edit at.top,
       shelves.count(),
       rows,
-      position => {
+      position => heights.get_or_insert_by(position, () => {
         least_rows = if position == shelves.count() - 1 { padding } else { 0 }
         shelf_height(pages_on(block, findings, shelves, position), page_width, scale, least_rows)
-      },
+      }),
       position => shelf(pages_on(block, findings, shelves, position), page_width, scale),
     )
 
     if jump_key() is some(step) {
       // A screen of a row or two may show nothing at all.
-      next = first_seen.map(seen => seen + step) else shelves.start(top_shelf)
+      next = first_seen.map(seen => seen + step) else shelves.start(at.top.item)
       to = next.clamp(0, findings.size - 1)
-      at = (to, (Shelves.starting_one_at(to, abreast, findings.size).holding(to), 0))
+      item = Shelves.starting_one_at(to, abreast, findings.size).holding(to)
+      at = Position { jumped_to: to, top: Place { item } }
     }
   })
 }
