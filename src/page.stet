@@ -19,6 +19,19 @@ pub spec fn shows_face(block: Block, stack: Stack, slab: Slab, face: Face) -> Bo
   slab == block.slabs[if face is :back { stack.first } else { stack.last }]
 }
 
+// Whether one of the findings has this outcome, and is shown by this face of this slab.
+pub spec fn is_found(
+  block: Block,
+  findings: [Finding],
+  slab: Slab,
+  face: Face,
+  outcome: Outcome,
+) -> Bool {
+  any finding in findings {
+    finding.outcome == outcome and shows_face(block, finding.stack, slab, face)
+  }
+}
+
 pub fn pages_of(block: Block, finding: Finding) -> List<Page> {
   claim every page in result {
     page.outcome == finding.outcome and shows_face(block, finding.stack, page.slab, page.face)
