@@ -3,7 +3,7 @@ import ./geometry { Rect }
 import ./layout { Layout, best_layout, can_cut_together, is_made_for }
 import ./order { Order }
 import ./search { Stack, stack_from }
-import ./selection { Pick, is_choice, is_no_later, select, sum_of }
+import ./slab_choice { Pick, is_choice, is_no_later, choose, sum_of }
 import ./stock { Block }
 
 // What one slab or pair gives to a plan, which is the first `count` panels of its layout.
@@ -114,7 +114,7 @@ pub fn plan_for(block: Block, order: Order) -> List<Share> {
   shares = List.filled_by(block.slabs.size, first => share_from(block, first, order))
   yields = shares.map(share => share?.count else 0)
   stride = if order.is_mirrored { 2 } else { 1 }
-  picks = select(yields, stride, order.quantity)
+  picks = choose(yields, stride, order.quantity)
   plan = picks.map(pick => {
     share = shares[pick.at] else panic("a pick yields something")
     Share { ..share, count: pick.count }

@@ -1,5 +1,5 @@
-// Why no choice beats the one that's selected.
-part of selection
+// Why no choice beats the one that's made.
+part of slab_choice
 
 spec data Problem { yields: List<Size>, stride: Stride, wanted: Quantity }
 

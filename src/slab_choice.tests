@@ -1,7 +1,7 @@
 import ./model { best_plan }
 
 fn picked(yields: [Int], stride: Stride, wanted: Quantity) -> List<(Int, Int)> {
-  select(yields.map(count => Size(count)), stride, wanted)
+  choose(yields.map(count => Size(count)), stride, wanted)
     .map(pick => (Int(pick.at), Int(pick.count)))
 }
 

@@ -1,5 +1,5 @@
 // Chooses the slabs or pairs of a plan, given how many panels each could yield.
-part proofs/selection
+part proofs/slab_choice
 
 import ./order { Quantity }
 
@@ -35,7 +35,7 @@ type Reach = List<u16>
 
 // Returns the fewest picks that yield what's wanted, or else the most that can be had. Of those,
 // it's the earliest. Each gives all it can, but the last gives just what's still needed.
-pub fn select(yields: [Size], stride: Stride, wanted: Quantity) -> List<Pick> {
+pub fn choose(yields: [Size], stride: Stride, wanted: Quantity) -> List<Pick> {
   claim is_choice(result, yields, stride, wanted) and sum_of(result) <= wanted
   claim every place, pick in result {
     0 < pick.count <= yields[pick.at]
