@@ -1,6 +1,7 @@
 // The state of the interface, and what the salesperson can do to it.
 import ./block_table { Needs, needs_of }
 import ./form { Field, Form }
+import ./gallery { Position }
 import ./listing { Match, is_listing, listed_plan, lists, matches_for, promised_by }
 import ./open_block { OpenBlock, is_opened, is_safe_to_cut, open_block }
 import ./plan_survey { each_panel_is_shown, panels_shown }
@@ -17,9 +18,9 @@ pub type App {
   pub readonly matches: Frozen<List<Match>>,
   pub readonly needs: Needs,  // how wide the list's columns have to be for all of its rows
   pub readonly opened: Frozen<OpenBlock>? = none,
-  pub readonly restocks: Size = 0,  // how many times the stock has been replaced
-  pub selected: Size = 0,           // a position in `matches`
-  pub field: Field = :size,         // where typing goes
+  pub selected: Size = 0,                // a position in `matches`
+  pub position: Position = Position {},  // how far the open block has been scrolled
+  pub field: Field = :size,              // where typing goes
   pub notice: Notice? = none,
 }
   // The stock stays as it was loaded, until `restock` replaces it.
@@ -95,6 +96,7 @@ pub fn App.set_form(edit self, form: Form) {
 
   selected_block = @opened?.block else @matches.value.get(@selected)?.block
   @form = form
+  @position = Position {}
   @matches = Frozen.of(matches_for(@blocks.value, form.order()))
   order = form.order()
   @needs = needs_of(@blocks.value, @matches.value, order)
@@ -131,7 +133,7 @@ pub fn App.restock(edit self, take blocks: List<Block>) {
   name = @current_name()
   current = blocks.find_where(block => block.name == name)
   @blocks = Frozen.of(blocks)
-  @restocks += 1
+  @position = Position {}
   @matches = Frozen.of(matches_for(@blocks.value, @form.order()))
   @needs = needs_of(@blocks.value, @matches.value, @form.order())
   @selected = @matches.value.find_where(found => found.block == current) else 0
@@ -146,6 +148,7 @@ pub fn App.open_selected(edit self) {
   claim if (old @matches).value.get(old @selected) is some(found) { @opened?.block == found.block }
 
   found = @matches.value.get(@selected) else return
+  @position = Position {}
   @opened = Frozen.of(open_block(@blocks.value, @matches.value, found.block, @form.order()))
 }
 

@@ -2,7 +2,7 @@
 import extra/term_ui as ui
 import extra/tui { Run }
 import ./cutting { can_cut }
-import ./gallery
+import ./gallery { Position }
 import ./open_block { is_safe_to_cut }
 import ./order { Lay, Order }
 import ./page { is_found }
@@ -15,7 +15,7 @@ import ./wording
 // A panel's title has a corner and a space on each side.
 const around_title = 4
 
-pub fn show(block: Block, findings: [Finding], order: Order?) {
+pub fn show(edit position: Position, block: Block, findings: [Finding], order: Order?) {
   proved require every finding in findings { is_safe_to_cut(finding, block, order) }
 
   // The harm that must never happen: the cutter is given numbers that don't suit the slab that's
@@ -47,7 +47,9 @@ pub fn show(block: Block, findings: [Finding], order: Order?) {
     title = wording.block_title(block, findings, order, width - around_title)
     ui.panel(title, height: :fill, padding: (1, 0), () => {
       shows_pairs = order?.is_mirrored else false
-      ui.with_size((columns, rows) => gallery.show(block, findings, shows_pairs, columns, rows))
+      ui.with_size(
+        (columns, rows) => gallery.show(edit position, block, findings, shows_pairs, columns, rows)
+      )
       legend()
     })
   })

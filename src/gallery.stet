@@ -1,5 +1,4 @@
 // Puts an open block's slabs or pairs on shelves, and scrolls or jumps through those.
-import bytes { Bytes, encode_to, try_decode }
 import extra/term_ui as ui
 import ./picture
 import ./scrolling { Place }
@@ -14,23 +13,26 @@ const columns_for_two = 76
 const caption_rows = 3
 
 // How far an open block has been moved from its start.
-data Position {
+pub data Position {
   jumped_to: Size? = none,  // the finding that Right or Left last brought to the top left
   top: Place = Place {},    // the shelf that's at the top now, and the row of it
 }
 
-Position is Bytes
-
-pub fn show(block: Block, findings: [Finding], shows_pairs: Bool, columns: Size, rows: Size) {
+pub fn show(
+  edit at: Position,
+  block: Block,
+  findings: [Finding],
+  shows_pairs: Bool,
+  columns: Size,
+  rows: Size,
+) {
   pages_abreast = 2 * max(columns / columns_for_two, 1)
   abreast = if shows_pairs { pages_abreast / 2 } else { pages_abreast }
   sizing = sizing_for(block, findings, columns / pages_abreast, rows)
+  shelves = Shelves.starting_one_at(at.jumped_to else 0, abreast, findings.size)
 
-  ui.with_state("slabs", "", Position {}, try_decode<Position>, encode_to<Position>, (edit at) => {
-    shelves = Shelves.starting_one_at(at.jumped_to else 0, abreast, findings.size)
-    first_seen = show_shelves(edit at, block, findings, shelves, sizing, rows)
-    if jump_key() is some(step) { at = at.after_jump(step, first_seen, shelves) }
-  })
+  first_seen = show_shelves(edit at, block, findings, shelves, sizing, rows)
+  if jump_key() is some(step) { at = at.after_jump(step, first_seen, shelves) }
 }
 
 // One scale suits all the block's slabs, when each has these columns.

@@ -33,11 +33,8 @@ pub fn show(edit app: App, stock_path: Path) {
 
   order_panel(app.form, app.field)
   if app.opened is some(open) {
-    // Another order or stock sorts the slabs differently, so the new name scrolls back to the top.
-    ui.component("{app.restocks} {app.form}", () => {
-      block_view.show(app.blocks.value[open.block], open.findings, app.form.order())
-    })
-
+    block = app.blocks.value[open.block]
+    block_view.show(edit app.position, block, open.findings, app.form.order())
     if ui.is_pressed(:escape, help: "back") { app.close_block() }
   } else {
     block_list(edit app)
