@@ -1,5 +1,5 @@
 // The state of the interface, and what the salesperson can do to it.
-import ./block_table { Needs, needs_of }
+import ./block_table { BlockTable, column_needs_of }
 import ./form { Field, Form }
 import ./gallery { Position }
 import ./listing { Match, is_listing, listed_plan, lists, matches_for, promised_by }
@@ -15,28 +15,31 @@ pub type Notice = read_again | not_read(reason: Text)
 pub type App {
   pub readonly blocks: Frozen<List<Block>>,
   pub readonly form: Form,
-  pub readonly matches: Frozen<List<Match>>,
-  pub readonly needs: Needs,  // how wide the list's columns have to be for all of its rows
+
+  // These are worked out from the stock and the form, and `refresh` keeps them up to date.
+  pub readonly list: Frozen<BlockTable>,
   pub readonly opened: Frozen<OpenBlock>? = none,
-  pub selected: Size = 0,                // a position in `matches`
+
+  pub selected: Size = 0,                // a row of the list
   pub position: Position = Position {},  // how far the open block has been scrolled
   pub field: Field = :size,              // where typing goes
   pub notice: Notice? = none,
 }
-  // The stock stays as it was loaded, until `restock` replaces it.
-  claim every method except [restock] { @blocks == old @blocks }
+  // The stock stays as it was loaded, until `restock` replaces it. This holds for every other
+  // caller of `refresh`.
+  claim every method except [restock, refresh] { @blocks == old @blocks }
 
   // The list is never left over from an earlier order, or an earlier stock.
-  claim @matches.value == matches_for(@blocks.value, @form.order())
-  claim @needs == needs_of(@blocks.value, @matches.value, @form.order())
+  claim @list.matches == matches_for(@blocks.value, @form.order())
+  claim @list.column_needs == column_needs_of(@blocks.value, @list.matches, @form.order())
 
   // It follows the rules, for the order that's in the form.
-  claim is_listing(@matches.value, @blocks.value, @form.order())
+  claim is_listing(@list.matches, @blocks.value, @form.order())
 
   // The same goes for the pictures.
   claim if @opened is some(open) {
     open.block < @blocks.size
-      and open.value == open_block(@blocks.value, @matches.value, open.block, @form.order())
+      and open.value == open_block(@blocks.value, @list.matches, open.block, @form.order())
   }
 
   claim if @opened is some(open) {
@@ -45,7 +48,7 @@ pub type App {
         open.findings,
         @blocks.value[open.block],
         @form.order(),
-        listed_plan(@matches.value, open.block),
+        listed_plan(@list.matches, open.block),
       )
   }
 
@@ -64,9 +67,37 @@ spec fn is_short(found: Match, form: Form) -> Bool {
 pub fn App.new(take blocks: List<Block>) -> App {
   claim result.blocks.value == blocks
 
-  matches = Frozen.of(matches_for(blocks, Form {}.order()))
-  needs = needs_of(blocks, matches.value, Form {}.order())
-  App { blocks: Frozen.of(blocks), form: Form {}, matches, needs }
+  list = Frozen.of(BlockTable.new(blocks, Form {}.order()))
+  App { blocks: Frozen.of(blocks), form: Form {}, list }
+}
+
+// Takes a stock and a form, and works out again all that follows from them. `current` is the block
+// to select if it's listed, and to keep open if one is.
+fn App.refresh(edit self, take blocks: Frozen<List<Block>>, form: Form, current: Size?) {
+  was_open = @opened is not none
+  @blocks = blocks
+  @form = form
+  @list = Frozen.of(BlockTable.new(@blocks.value, form.order()))
+  @selected = @list.matches.find_where(found => found.block == current) else 0
+  @opened = none
+  if was_open and current is some(block) { @open(block) }
+}
+
+// Another order or stock sorts a block's slabs differently, so it's always shown from its top.
+fn App.open(edit self, block: Size) {
+  @opened = Frozen.of(open_block(@blocks.value, @list.matches, block, @form.order()))
+  @position = Position {}
+}
+
+// The open block, or else the selected one.
+fn App.current_block(self) -> Size? { @opened?.block else @list.matches.get(@selected)?.block }
+
+fn App.current_name(self) -> Text? { @blocks.value[try @current_block()].name }
+
+fn App.has_short_selection(self) -> Bool {
+  @form.order() is some(order)
+    and @list.matches.get(@selected) is some(found)
+    and found.falls_short(order)
 }
 
 // An open block stays open even if it's no longer listed, and shows why.
@@ -74,46 +105,30 @@ pub fn App.set_form(edit self, form: Form) {
   claim @form == form
 
   // The open block is the selected one whenever it's listed.
-  claim every found in @matches.value {
-    if @opened?.block == found.block { @matches.value.get(@selected)?.block == found.block }
+  claim every found in @list.matches {
+    if @opened?.block == found.block { @list.matches.get(@selected)?.block == found.block }
   }
 
   // With the list showing, the selection stays on a block that isn't short, or else goes to the
   // top.
   claim if @opened is none {
-    before = (old @matches).value.get(old @selected)?.block
-    if any found in @matches.value { found.block == before and not is_short(found, form) } {
-      @matches.value.get(@selected)?.block == before
+    before = (old @list).matches.get(old @selected)?.block
+    if any found in @list.matches { found.block == before and not is_short(found, form) } {
+      @list.matches.get(@selected)?.block == before
     } else {
       @selected == 0
     }
   }
 
   // The harm that must never happen: Enter opens a short block, though another fills the order.
-  claim if @opened is none and any found in @matches.value { not is_short(found, form) } {
-    @matches.value.get(@selected) is some(chosen) and not is_short(chosen, form)
+  claim if @opened is none and any found in @list.matches { not is_short(found, form) } {
+    @list.matches.get(@selected) is some(chosen) and not is_short(chosen, form)
   }
 
-  selected_block = @opened?.block else @matches.value.get(@selected)?.block
-  @form = form
-  @position = Position {}
-  @matches = Frozen.of(matches_for(@blocks.value, form.order()))
-  order = form.order()
-  @needs = needs_of(@blocks.value, @matches.value, order)
-  @selected = @matches.value.find_where(found => {
-    found.block == selected_block
-      and (@opened is not none or not (order is some(wanted) and found.falls_short(wanted)))
-  }) else 0
+  @refresh(@blocks, form, @current_block())
 
-  if @opened?.block is some(block) {
-    @opened = Frozen.of(open_block(@blocks.value, @matches.value, block, order))
-  }
-}
-
-// The name of the open block, or else of the selected one.
-fn App.current_name(self) -> Text? {
-  block = try (@opened?.block else @matches.value.get(@selected)?.block)
-  @blocks.value[block].name
+  // The first row fills the order if any does.
+  if @opened is none and @has_short_selection() { @selected = 0 }
 }
 
 // Blocks may have moved in the file, so the selected one and the open one are found by name.
@@ -132,24 +147,13 @@ pub fn App.restock(edit self, take blocks: List<Block>) {
 
   name = @current_name()
   current = blocks.find_where(block => block.name == name)
-  @blocks = Frozen.of(blocks)
-  @position = Position {}
-  @matches = Frozen.of(matches_for(@blocks.value, @form.order()))
-  @needs = needs_of(@blocks.value, @matches.value, @form.order())
-  @selected = @matches.value.find_where(found => found.block == current) else 0
-  @opened = if @opened is not none and current is some(block) {
-    Frozen.of(open_block(@blocks.value, @matches.value, block, @form.order()))
-  } else {
-    none
-  }
+  @refresh(Frozen.of(blocks), @form, current)
 }
 
 pub fn App.open_selected(edit self) {
-  claim if (old @matches).value.get(old @selected) is some(found) { @opened?.block == found.block }
+  claim if (old @list).matches.get(old @selected) is some(found) { @opened?.block == found.block }
 
-  found = @matches.value.get(@selected) else return
-  @position = Position {}
-  @opened = Frozen.of(open_block(@blocks.value, @matches.value, found.block, @form.order()))
+  if @list.matches.get(@selected) is some(found) { @open(found.block) }
 }
 
 pub fn App.close_block(edit self) { @opened = none }
@@ -159,13 +163,13 @@ pub fn App.close_block(edit self) { @opened = none }
 pub proof fn the_open_block_agrees_with_the_list(app: App, first: Int, last: Int) {
   claim if app.opened is some(open) and app.form.order() is some(order) and not order.needs_plan() {
     shows_as_suitable(open.findings, first, last)
-      == lists(app.matches.value, open.block, first, last)
+      == lists(app.list.matches, open.block, first, last)
   }
 }
 
 // The same for several panels: the open block has more or fewer than its row promised.
 pub proof fn the_open_plan_has_what_the_list_promised(app: App, found: Match) {
-  require app.matches.value.has(found)
+  require app.list.matches.has(found)
   claim if app.opened is some(open)
       and open.block == found.block
       and app.form.order() is some(order)

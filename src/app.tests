@@ -15,9 +15,7 @@ fn app_with(names: Str, selected: Size) -> App {
   app
 }
 
-fn App.selected_name(self) -> Text? {
-  @blocks.value[(try @matches.value.get(@selected)).block].name
-}
+fn App.selected_name(self) -> Text? { @blocks.value[(try @list.matches.get(@selected)).block].name }
 
 fn App.open_name(self) -> Text? { @blocks.value[try @opened?.block].name }
 
@@ -43,7 +41,7 @@ test "the stock may empty and fill again, and the order stays" {
   var app = app_with("ABC", selected: 2)
   app.field = :saw
   app.restock([])
-  expect app.matches.is_empty()
+  expect app.list.matches.is_empty()
   app.restock(stock("ABC"))
   expect app.selected_name() == "a" and app.form.size == "1000x600" and app.field is :saw
 }

@@ -1,11 +1,20 @@
 // What the list's rows say, and how its columns share the screen's width.
 import extra/tui { display_width }
-import ./listing { Match }
+import ./listing { Match, matches_for }
 import ./order { Order }
 import ./plan { total }
 import ./search { Stack }
 import ./stock { Block }
 import ./wording
+
+// The list's rows, for one stock and one order. Its columns are sized for all of them, and not just
+// those in view. That would be too slow for every frame, so what they need is kept with the rows.
+pub data BlockTable { matches: List<Match>, column_needs: ColumnNeeds }
+
+pub fn BlockTable.new(blocks: [Block], order: Order?) -> BlockTable {
+  matches = matches_for(blocks, order)
+  BlockTable { column_needs: column_needs_of(blocks, matches, order), matches }
+}
 
 // The answer is a block's suitable or planned slabs, and whether it falls short.
 pub type Column = name | stone | slabs | largest | answer
@@ -35,14 +44,14 @@ pub fn Widths.of_column(self, column: Column) -> Int {
 
 // An answer needs `wanted.answer` to keep its slabs on one line, and can wrap down to
 // `least_answer`.
-pub data Needs { wanted: Widths, least_answer: Int }
+pub data ColumnNeeds { wanted: Widths, least_answer: Int }
 
 const widest_stone = 20
 
 // A column that's cut keeps room for its title.
 const narrowest_cut = 5
 
-pub fn needs_of(blocks: [Block], matches: [Match], order: Order?) -> Needs {
+pub fn column_needs_of(blocks: [Block], matches: [Match], order: Order?) -> ColumnNeeds {
   var wanted = Widths {
     name: Column.name.title(order).size,
     stone: Column.stone.title(order).size,
@@ -67,12 +76,12 @@ pub fn needs_of(blocks: [Block], matches: [Match], order: Order?) -> Needs {
     least_answer = max(least_answer, max(mark, max(first, rest)))
   }
 
-  Needs { wanted, least_answer }
+  ColumnNeeds { wanted, least_answer }
 }
 
 // Shares out the room, with a gap between each two columns. Stone gives way first, and then Largest
 // and Slabs. Then the answer wraps, and only then is the name cut.
-pub fn Needs.fitted(self, room: Int) -> Widths {
+pub fn ColumnNeeds.fitted(self, room: Int) -> Widths {
   Widths { name, stone, slabs, largest, answer } = @wanted
   beside_name = room - name - 1
   beside_slabs = beside_name - slabs - 1

@@ -3,7 +3,7 @@ import ./geometry { Rect }
 import ./layout { Layout, best_layout, can_cut_together, is_made_for }
 import ./order { Order }
 import ./search { Stack, stack_from }
-import ./slab_choice { Pick, is_choice, is_no_later, choose, sum_of }
+import ./slab_choice { Pick, choose, is_choice, is_no_later, sum_of }
 import ./stock { Block }
 
 // What one slab or pair gives to a plan, which is the first `count` panels of its layout.

@@ -38,7 +38,9 @@ pub fn show(edit app: App, stock_path: Path) {
     if ui.is_pressed(:escape, help: "back") { app.close_block() }
   } else {
     block_list(edit app)
-    if not app.matches.is_empty() and ui.is_pressed(:enter, help: "open") { app.open_selected() }
+    if not app.list.matches.is_empty() and ui.is_pressed(:enter, help: "open") {
+      app.open_selected()
+    }
   }
 
   shared_keys(edit app, stock_path)
@@ -136,14 +138,14 @@ fn block_list(edit app: App) {
   order = app.form.order()
   in_stock = app.blocks.size.with_noun("block", "blocks")
   title = if order is some(wanted) {
-    "Suitable: {app.matches.value.count(found => not found.falls_short(wanted))} of {in_stock}"
+    "Suitable: {app.list.matches.count(found => not found.falls_short(wanted))} of {in_stock}"
   } else {
     "In stock: {in_stock}"
   }
 
   ui.panel(title, height: :fill, padding: (1, 0), () => {
     if app.blocks.is_empty() { return ui.text("The stock file has no slabs.") }
-    if app.matches.is_empty() {
+    if app.list.matches.is_empty() {
       return ui.text("No block can fill this order. Try a smaller size, or other veins.")
     }
 
@@ -153,7 +155,7 @@ fn block_list(edit app: App) {
 
 fn table(edit app: App, columns: Size, rows: Size) {
   order = app.form.order()
-  widths = app.needs.fitted(columns - 1)  // The last column is the scrollbar's.
+  widths = app.list.column_needs.fitted(columns - 1)  // The last column is the scrollbar's.
 
   // The widget would move by as many blocks as the last page had, which may not fit on the next.
   ui.intercept_keys(event => {
@@ -175,10 +177,10 @@ fn table(edit app: App, columns: Size, rows: Size) {
       title: titles[at],
       width: :fixed(widths.of_column(shown[at])),
     }),
-    app.matches.size,
+    app.list.matches.size,
     app.selected,
     (row, at) => {
-      found = app.matches.value[row]
+      found = app.list.matches[row]
       block_cell(app.blocks.value[found.block], found, order, shown[at], widths)
     },
   )
@@ -188,7 +190,7 @@ fn table(edit app: App, columns: Size, rows: Size) {
 // one, or else just the next. So when it's scrolled into view, so are all those on the way.
 fn page_away(app: App, step: Int, widths: Widths, rows: Int) -> Size {
   var reached = app.selected, at: Int = app.selected, used = 0
-  while app.matches.value.get(at) is some(found) {
+  while app.list.matches.get(at) is some(found) {
     lines = answer_lines(app.blocks.value[found.block], found, app.form.order(), widths.answer)
     used += max(lines.size, 1)
     if used > rows and reached != app.selected { break }
