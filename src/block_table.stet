@@ -1,11 +1,14 @@
-// What the list's rows say, and how its columns share the screen's width.
-import extra/tui { display_width }
+// The list of blocks: what its rows say, how its columns share the width, and how it's paged.
+import extra/term_ui as ui
+import extra/tui { Style, display_width }
 import ./listing { Match, matches_for }
 import ./order { Order }
 import ./plan { total }
 import ./search { Stack }
 import ./stock { Block }
 import ./wording
+
+const short = Style { color: :yellow }
 
 // The list's rows, for one stock and one order. Its columns are sized for all of them, and not just
 // those in view. That would be too slow for every frame, so what they need is kept with the rows.
@@ -16,10 +19,104 @@ pub fn BlockTable.new(blocks: [Block], order: Order?) -> BlockTable {
   BlockTable { column_needs: column_needs_of(blocks, matches, order), matches }
 }
 
-// The answer is a block's suitable or planned slabs, and whether it falls short.
-pub type Column = name | stone | slabs | largest | answer
+// `blocks` and `order` are those that it was made for.
+pub fn BlockTable.show(self, edit selected: Size, blocks: [Block], order: Order?) {
+  ui.panel(@heading(blocks, order), height: :fill, padding: (1, 0), () => {
+    if blocks.is_empty() { return ui.text("The stock file has no slabs.") }
+    if @matches.is_empty() {
+      return ui.text("No block can fill this order. Try a smaller size, or other veins.")
+    }
 
-pub fn Column.title(self, order: Order?) -> Text {
+    ui.with_size((columns, rows) => @show_rows(edit selected, blocks, order, columns, rows))
+  })
+}
+
+fn BlockTable.heading(self, blocks: [Block], order: Order?) -> Text {
+  in_stock = blocks.size.with_noun("block", "blocks")
+  wanted = order else return "In stock: {in_stock}"
+  "Suitable: {@matches.count(found => not found.falls_short(wanted))} of {in_stock}"
+}
+
+fn BlockTable.show_rows(
+  self,
+  edit selected: Size,
+  blocks: [Block],
+  order: Order?,
+  columns: Size,
+  rows: Size,
+) {
+  widths = @column_needs.fitted(columns - 1)  // The last column is the scrollbar's.
+
+  // The widget would move by as many blocks as the last page had, which may not fit on the next.
+  ui.intercept_keys(event => {
+    step = match event {
+      :key(:page_down, :plain) => 1
+      :key(:page_up, :plain) => -1
+      else => return false
+    }
+
+    // The first row has the titles.
+    selected = @page_away(selected, step, rows - 1, found => {
+      max(answer_lines(blocks[found.block], found, order, widths.answer).size, 1)
+    })
+
+    true
+  })
+
+  shown = Column.all.filter(column => widths.of_column(column) > 0)
+  titles = shown.map(column => column.title(order))
+  selected = ui.table_list(
+    "blocks",
+    List.filled_by(shown.size, at => ui.TableColumn {
+      title: titles[at],
+      width: :fixed(widths.of_column(shown[at])),
+    }),
+    @matches.size,
+    selected,
+    (row, at) => {
+      found = @matches[row]
+      block_cell(blocks[found.block], found, order, shown[at], widths)
+    },
+  )
+}
+
+// Returns the furthest block in this direction that fits in these rows together with the selected
+// one, or else just the next. So when it's scrolled into view, so are all those on the way.
+fn BlockTable.page_away(
+  self,
+  selected: Size,
+  step: Int,
+  rows: Int,
+  height: fn(Match) -> Int,
+) -> Size {
+  var reached = selected, at: Int = selected, used = 0
+  while @matches.get(at) is some(found) {
+    used += height(found)
+    if used > rows and reached != selected { break }
+    reached = at
+    at += step
+  }
+
+  reached
+}
+
+fn block_cell(block: Block, found: Match, order: Order?, column: Column, widths: Widths) {
+  match column {
+    :name => ui.label(block.name)
+    :stone => ui.label(block.stone)
+    :slabs => ui.label("{block.slabs.size}")
+    :largest => ui.label(wording.largest_size(block))
+    :answer => {
+      style = if order is some(wanted) and found.falls_short(wanted) { short } else { Style {} }
+      for line in answer_lines(block, found, order, widths.answer) { ui.label(line, style) }
+    }
+  }
+}
+
+// The answer is a block's suitable or planned slabs, and whether it falls short.
+type Column = name | stone | slabs | largest | answer
+
+fn Column.title(self, order: Order?) -> Text {
   match self {
     :name => "Block"
     :stone => "Stone"
@@ -32,7 +129,7 @@ pub fn Column.title(self, order: Order?) -> Text {
 // A column of no width is left out.
 pub data Widths { name: Int, stone: Int = 0, slabs: Int = 0, largest: Int = 0, answer: Int }
 
-pub fn Widths.of_column(self, column: Column) -> Int {
+fn Widths.of_column(self, column: Column) -> Int {
   match column {
     :name => @name
     :stone => @stone
@@ -81,7 +178,7 @@ pub fn column_needs_of(blocks: [Block], matches: [Match], order: Order?) -> Colu
 
 // Shares out the room, with a gap between each two columns. Stone gives way first, and then Largest
 // and Slabs. Then the answer wraps, and only then is the name cut.
-pub fn ColumnNeeds.fitted(self, room: Int) -> Widths {
+fn ColumnNeeds.fitted(self, room: Int) -> Widths {
   Widths { name, stone, slabs, largest, answer } = @wanted
   beside_name = room - name - 1
   beside_slabs = beside_name - slabs - 1
@@ -111,7 +208,7 @@ fn mark_of(found: Match, order: Order?) -> Text? {
 
 // Takes as many lines as it needs to give any shortfall, name the first slab or pair, and account
 // for the others. It has none until there's an order.
-pub fn answer_lines(block: Block, found: Match, order: Order?, columns: Int) -> List<Text> {
+fn answer_lines(block: Block, found: Match, order: Order?, columns: Int) -> List<Text> {
   stacks = found.stacks()
   mark = mark_of(found, order) else return stack_lines(stacks, block, columns)
   if wording.stack_list(stacks, block, columns - mark.size - 2) is some(beside) {

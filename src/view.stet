@@ -1,18 +1,14 @@
-// What the screen shows, and what each key does.
+// The whole screen: the order's panel, the list or an open block under it, and the keys they share.
 import extra/term_ui as ui
 import extra/tui { Run, Style }
 import ./app { App }
-import ./block_table { Column, Widths, answer_lines }
 import ./block_view
 import ./form { Field, Form, next_direction }
-import ./listing { Match }
-import ./order { Order, usual_quantity, usual_saw }
+import ./order { usual_quantity, usual_saw }
 import ./reread { read_again }
-import ./stock { Block }
 import ./wording
 
 const muted = Style { dim: true }
-const short = Style { color: :yellow }
 const warning = Style { color: :red }
 const chosen = Style { bold: true, color: :cyan }
 
@@ -37,7 +33,7 @@ pub fn show(edit app: App, stock_path: Path) {
     block_view.show(edit app.position, block, open.findings, app.form.order())
     if ui.is_pressed(:escape, help: "back") { app.close_block() }
   } else {
-    block_list(edit app)
+    app.list.value.show(edit app.selected, app.blocks.value, app.form.order())
     if not app.list.matches.is_empty() and ui.is_pressed(:enter, help: "open") {
       app.open_selected()
     }
@@ -132,84 +128,4 @@ fn shared_keys(edit app: App, stock_path: Path) {
   })
 
   if form != app.form { app.set_form(form) }
-}
-
-fn block_list(edit app: App) {
-  order = app.form.order()
-  in_stock = app.blocks.size.with_noun("block", "blocks")
-  title = if order is some(wanted) {
-    "Suitable: {app.list.matches.count(found => not found.falls_short(wanted))} of {in_stock}"
-  } else {
-    "In stock: {in_stock}"
-  }
-
-  ui.panel(title, height: :fill, padding: (1, 0), () => {
-    if app.blocks.is_empty() { return ui.text("The stock file has no slabs.") }
-    if app.list.matches.is_empty() {
-      return ui.text("No block can fill this order. Try a smaller size, or other veins.")
-    }
-
-    ui.with_size((columns, rows) => table(edit app, columns, rows))
-  })
-}
-
-fn table(edit app: App, columns: Size, rows: Size) {
-  order = app.form.order()
-  widths = app.list.column_needs.fitted(columns - 1)  // The last column is the scrollbar's.
-
-  // The widget would move by as many blocks as the last page had, which may not fit on the next.
-  ui.intercept_keys(event => {
-    step = match event {
-      :key(:page_down, :plain) => 1
-      :key(:page_up, :plain) => -1
-      else => return false
-    }
-
-    app.selected = page_away(app, step, widths, rows - 1)  // The first row has the titles.
-    true
-  })
-
-  shown = Column.all.filter(column => widths.of_column(column) > 0)
-  titles = shown.map(column => column.title(order))
-  app.selected = ui.table_list(
-    "blocks",
-    List.filled_by(shown.size, at => ui.TableColumn {
-      title: titles[at],
-      width: :fixed(widths.of_column(shown[at])),
-    }),
-    app.list.matches.size,
-    app.selected,
-    (row, at) => {
-      found = app.list.matches[row]
-      block_cell(app.blocks.value[found.block], found, order, shown[at], widths)
-    },
-  )
-}
-
-// Returns the furthest block in this direction that fits in these rows together with the selected
-// one, or else just the next. So when it's scrolled into view, so are all those on the way.
-fn page_away(app: App, step: Int, widths: Widths, rows: Int) -> Size {
-  var reached = app.selected, at: Int = app.selected, used = 0
-  while app.list.matches.get(at) is some(found) {
-    lines = answer_lines(app.blocks.value[found.block], found, app.form.order(), widths.answer)
-    used += max(lines.size, 1)
-    if used > rows and reached != app.selected { break }
-    reached = at
-    at += step
-  }
-
-  reached
-}
-
-fn block_cell(block: Block, found: Match, order: Order?, column: Column, widths: Widths) {
-  match column {
-    :name => ui.label(block.name)
-    :stone => ui.label(block.stone)
-    :slabs => ui.label("{block.slabs.size}")
-    :largest => ui.label(wording.largest_size(block))
-    :answer => {
-      style = if order is some(wanted) and found.falls_short(wanted) { short } else { Style {} }
-      for line in answer_lines(block, found, order, widths.answer) { ui.label(line, style) }
-    }
-  }
 }
