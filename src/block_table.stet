@@ -3,7 +3,6 @@ import extra/term_ui as ui
 import extra/tui { Style, display_width }
 import ./listing { Match, matches_for }
 import ./order { Order }
-import ./plan { total }
 import ./search { Stack }
 import ./stock { Block }
 import ./wording
@@ -57,7 +56,7 @@ fn BlockTable.show_rows(
 
     // The first row has the titles.
     selected = @page_away(selected, step, rows - 1, found => {
-      max(answer_lines(blocks[found.block], found, order, widths.answer).size, 1)
+      max(AnswerCell.new(blocks[found.block], found, order).lines(widths.answer).size, 1)
     })
 
     true
@@ -107,8 +106,9 @@ fn block_cell(block: Block, found: Match, order: Order?, column: Column, widths:
     :slabs => ui.label("{block.slabs.size}")
     :largest => ui.label(wording.largest_size(block))
     :answer => {
-      style = if order is some(wanted) and found.falls_short(wanted) { short } else { Style {} }
-      for line in answer_lines(block, found, order, widths.answer) { ui.label(line, style) }
+      cell = AnswerCell.new(block, found, order)
+      style = if cell.shortfall is none { Style {} } else { short }
+      for line in cell.lines(widths.answer) { ui.label(line, style) }
     }
   }
 }
@@ -165,12 +165,13 @@ pub fn column_needs_of(blocks: [Block], matches: [Match], order: Order?) -> Colu
     wanted.slabs = max(wanted.slabs, "{block.slabs.size}".size)
     wanted.largest = max(wanted.largest, wording.largest_size(block).char_count())
 
-    stacks = found.stacks()
-    first = wording.stack_numbers(stacks.first() else continue, block).size
-    rest = if stacks.size > 1 { wording.more(stacks.size - 1).size } else { 0 }
-    mark = mark_of(found, order)?.size else 0
-    wanted.answer = max(wanted.answer, max(mark, first + Int(rest > 0) + rest))
-    least_answer = max(least_answer, max(mark, max(first, rest)))
+    // A shortfall may always take a line of its own.
+    cell = AnswerCell.new(block, found, order)
+    shortfall = cell.shortfall?.size else 0
+    phrases = cell.fewest_words()
+    wanted.answer = max(wanted.answer, max(shortfall, phrases.join(" ").size))
+    least_answer = max(least_answer, shortfall)
+    for phrase in phrases { least_answer = max(least_answer, phrase.size) }
   }
 
   ColumnNeeds { wanted, least_answer }
@@ -200,34 +201,50 @@ fn ColumnNeeds.fitted(self, room: Int) -> Widths {
   Widths { name: cut_name, answer: room - cut_name - 1 }
 }
 
-fn mark_of(found: Match, order: Order?) -> Text? {
-  wanted = try order
-  :plan(plan) = found.answer else return none
-  if found.falls_short(wanted) { wording.shortfall(total(plan), wanted) } else { none }
+// What a row says in its last column, which is nothing until there's an order.
+data AnswerCell { block: read Block, stacks: List<Stack>, shortfall: Text? }
+
+fn AnswerCell.new(block: Block, found: Match, order: Order?) -> AnswerCell {
+  shortfall = if found.answer is :plan(plan) and order is some(wanted) {
+    wording.shortfall(plan, wanted)
+  } else {
+    none
+  }
+
+  AnswerCell { block, stacks: found.stacks(), shortfall }
 }
 
 // Takes as many lines as it needs to give any shortfall, name the first slab or pair, and account
-// for the others. It has none until there's an order.
-fn answer_lines(block: Block, found: Match, order: Order?, columns: Int) -> List<Text> {
-  stacks = found.stacks()
-  mark = mark_of(found, order) else return stack_lines(stacks, block, columns)
-  if wording.stack_list(stacks, block, columns - mark.size - 2) is some(beside) {
-    return ["{mark}: {beside}"]
+// for the others.
+fn AnswerCell.lines(self, columns: Int) -> List<Text> {
+  shortfall = @shortfall else return @stack_lines(columns)
+  lead = "{shortfall}: "
+  if wording.stack_list(@stacks, @block, columns - lead.size) is some(beside) {
+    return [lead + beside]
   }
 
-  [mark] + stack_lines(stacks, block, columns)
+  [shortfall] + @stack_lines(columns)
 }
 
-fn stack_lines(stacks: [Stack], block: Block, columns: Int) -> List<Text> {
-  first = wording.stack_numbers(stacks.first() else return [], block)
-  if wording.stack_list(stacks, block, columns) is some(line) { return [line] }
+fn AnswerCell.stack_lines(self, columns: Int) -> List<Text> {
+  if @stacks.is_empty() { return [] }
+  if wording.stack_list(@stacks, @block, columns) is some(line) { return [line] }
 
   // A pair's two numbers may be too long for one line.
-  var lines: List<Text> = [first]
-  if first.size > columns and first.cut('+') is (earlier, some(later)) {
-    lines = ["{earlier}+", later]
+  var lines = List<Text>()
+  for phrase in take @fewest_words() {
+    if phrase.size > columns and phrase.cut('+') is (earlier, some(later)) {
+      lines.append(["{earlier}+", later])
+    } else {
+      lines.push(phrase)
+    }
   }
 
-  if stacks.size > 1 { lines.push(wording.more(stacks.size - 1)) }
   lines
+}
+
+// The least that a row may say of its slabs or pairs, in phrases that can each take a line.
+fn AnswerCell.fewest_words(self) -> List<Text> {
+  first = @stacks.first() else return []
+  wording.with_more(wording.stack_numbers(first, @block), @stacks.size - 1)
 }

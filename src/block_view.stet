@@ -3,20 +3,19 @@ import extra/term_ui as ui
 import extra/tui { Run }
 import ./cutting { can_cut }
 import ./gallery { Position }
-import ./open_block { is_safe_to_cut }
+import ./open_block { OpenBlock, is_safe_to_cut }
 import ./order { Lay, Order }
 import ./page { is_found }
 import ./picture { Paint }
 import ./shelf { caption }
 import ./stock { Block }
-import ./survey { Finding }
 import ./wording
 
 // A panel's title has a corner and a space on each side.
 const around_title = 4
 
-pub fn show(edit position: Position, block: Block, findings: [Finding], order: Order?) {
-  proved require every finding in findings { is_safe_to_cut(finding, block, order) }
+pub fn show(edit position: Position, block: Block, open: OpenBlock, order: Order?) {
+  proved require every finding in open.findings { is_safe_to_cut(finding, block, order) }
 
   // The harm that must never happen: the cutter is given numbers that don't suit the slab that's
   // named with them.
@@ -36,19 +35,26 @@ pub fn show(edit position: Position, block: Block, findings: [Finding], order: O
 
   // No slab is captioned or drawn with another's cut, or from the wrong side.
   claim before caption(page, _) {
-    is_found(block, findings, page.slab, page.face, page.outcome)
+    is_found(block, open.findings, page.slab, page.face, page.outcome)
   }
 
   claim before picture.draw(slab, outcome, _, face) {
-    is_found(block, findings, slab, face, outcome)
+    is_found(block, open.findings, slab, face, outcome)
   }
 
   ui.with_size((width, _) => {
-    title = wording.block_title(block, findings, order, width - around_title)
+    title = wording.block_title(block, open, order, width - around_title)
     ui.panel(title, height: :fill, padding: (1, 0), () => {
       shows_pairs = order?.is_mirrored else false
       ui.with_size(
-        (columns, rows) => gallery.show(edit position, block, findings, shows_pairs, columns, rows)
+        (columns, rows) => gallery.show(
+          edit position,
+          block,
+          open.findings,
+          shows_pairs,
+          columns,
+          rows,
+        )
       )
       legend()
     })

@@ -2,7 +2,8 @@
 import ./geometry { Rect }
 import ./order { Lay, Order }
 import ./plan {
-  Batch, Share, can_cut_batches, given_by, is_best_plan, is_sound_plan, panels_in, plan_for, total,
+  Batch, Share, can_cut_batches, falls_short, given_by, is_best_plan, is_sound_plan, panels_in,
+  plan_for, total,
 }
 import ./search { Offer, Stack, fills, is_sound, offers_in }
 import ./stock { Block }
@@ -27,7 +28,7 @@ pub fn Match.stacks(self) -> List<Stack> {
 pub fn Match.falls_short(self, order: Order) -> Bool {
   claim result == (@answer is :plan(plan) and given_by(plan) < order.quantity)
 
-  @answer is :plan(plan) and total(plan) < order.quantity
+  @answer is :plan(plan) and falls_short(plan, order)
 }
 
 // How many panels or pairs the list has planned from this block.

@@ -7,7 +7,9 @@ import ./search { Stack, fills }
 import ./stock { Block }
 import ./survey { Finding, is_survey, survey }
 
-pub data OpenBlock { block: Size, findings: List<Finding> }
+// For an order of several, `plan` is the one that the findings show. It's empty if the block isn't
+// listed.
+pub data OpenBlock { block: Size, findings: List<Finding>, plan: List<Share>? = none }
 
 // Whether the findings are right for the order, and for the plan that the list has if it needs one.
 pub spec fn is_opened(findings: [Finding], block: Block, order: Order?, plan: [Share]) -> Bool {
@@ -49,7 +51,7 @@ pub fn open_block(blocks: [Block], matches: [Match], block: Size, order: Order?)
 
   if order is some(wanted) and wanted.needs_plan() {
     plan = listed_plan(matches, block)
-    return OpenBlock { block, findings: survey_plan(blocks[block], wanted, plan) }
+    return OpenBlock { block, findings: survey_plan(blocks[block], wanted, plan), plan }
   }
 
   OpenBlock { block, findings: survey(blocks[block], order) }

@@ -85,6 +85,12 @@ pub fn total(plan: [Share]) -> Int {
   plan.sum(share => share.count)
 }
 
+pub fn falls_short(plan: [Share], order: Order) -> Bool {
+  claim result == (given_by(plan) < order.quantity)
+
+  total(plan) < order.quantity
+}
+
 spec fn is_share_at(found: Share?, first: Size, block: Block, order: Order) -> Bool {
   share = found else return every stack: Stack {
     stack.first != first or not is_stack_for(stack, block, order)

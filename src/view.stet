@@ -30,7 +30,7 @@ pub fn show(edit app: App, stock_path: Path) {
   order_panel(app.form, app.field)
   if app.opened is some(open) {
     block = app.blocks.value[open.block]
-    block_view.show(edit app.position, block, open.findings, app.form.order())
+    block_view.show(edit app.position, block, open.value, app.form.order())
     if ui.is_pressed(:escape, help: "back") { app.close_block() }
   } else {
     app.list.value.show(edit app.selected, app.blocks.value, app.form.order())

@@ -1,9 +1,10 @@
 // How orders, blocks and slabs are put into words.
 import extra/tui
+import ./open_block { OpenBlock }
 import ./order { Order }
+import ./plan { Share, falls_short, total }
 import ./search { Stack }
 import ./stock { Block, Slab }
-import ./survey { Finding }
 
 pub fn order_summary(order: Order) -> Text {
   panels = match (order.quantity, order.is_mirrored) {
@@ -27,14 +28,28 @@ pub fn offers_title(order: Order) -> Text {
   "{kind} {if order.is_mirrored { "pairs" } else { "slabs" }}"
 }
 
-pub fn shortfall(given: Int, order: Order) -> Text { "only {given} of {order.quantity}" }
+// Such as "only 7 of 8", for a row and an open block alike. It's none if the plan fills the order.
+pub fn shortfall(plan: [Share], order: Order) -> Text? {
+  if not falls_short(plan, order) { return none }
+  given = total(plan)
+  if given == 0 { "none of {order.quantity}" } else { "only {given} of {order.quantity}" }
+}
 
 // Such as "4" for a slab, or "4+5" for a pair.
 pub fn stack_numbers(stack: Stack, block: Block) -> Text {
-  stack.slabs(block).map(slab => "{slab.number}").join("+")
+  var numbers = ""
+  for at, slab in stack.slabs(block) {
+    if at > 0 { numbers.push('+') }
+    numbers.add_int(slab.number)
+  }
+
+  numbers
 }
 
-pub fn more(count: Int) -> Text { "and {count} more" }
+// Follows these names with a count of the others, if there are any, as in "1, 2" and "and 9 more".
+pub fn with_more(take names: Text, others: Int) -> List<Text> {
+  if others == 0 { [names] } else { [names, "and {others} more"] }
+}
 
 // Names as many as fit in these columns, and counts the rest, as in "1, 2, 3 and 9 more". It's none
 // if there's no room to name the first.
@@ -44,7 +59,7 @@ pub fn stack_list(stacks: [Stack], block: Block, columns: Int) -> Text? {
     if at > 0 { names.add(", ") }
     names.add(stack_numbers(stack, block))
     if names.size > columns { return best }
-    shortened = "{names} {more(stacks.size - at - 1)}"
+    shortened = with_more(names, stacks.size - at - 1).join(" ")
     if shortened.size <= columns { best = shortened }
   }
 
@@ -61,13 +76,13 @@ pub fn largest_size(block: Block) -> Text {
   "{slab.length} × {slab.height}"
 }
 
-pub fn block_title(block: Block, findings: [Finding], order: Order?, columns: Int) -> Text {
+pub fn block_title(block: Block, open: OpenBlock, order: Order?, columns: Int) -> Text {
   name = if block.stone.is_empty() { block.name } else { "{block.name}, {block.stone}" }
-  if order is some(wanted) and wanted.needs_plan() {
-    return plan_title("Block {name}", findings, wanted, columns)
+  if order is some(wanted) and open.plan is some(plan) {
+    return plan_title("Block {name}", plan, wanted, columns)
   }
 
-  suitable = findings.count(finding => finding.outcome is :fits(_, _))
+  suitable = open.findings.count(finding => finding.outcome is :fits(_, _))
   count = match order?.is_mirrored {
     none => block.slabs.size.with_noun("slab", "slabs")
     some(false) => suitable.with_noun("suitable slab", "suitable slabs")
@@ -80,20 +95,11 @@ pub fn block_title(block: Block, findings: [Finding], order: Order?, columns: In
 // Follows the name with "12 panels from 4 slabs", or "only 7 of 8 pairs from 4 slabs". A title
 // that's too long loses its end, so the name is cut where it would push a shortfall out of these
 // columns.
-fn plan_title(name: Str, findings: [Finding], order: Order, columns: Int) -> Text {
-  var given = 0, slabs = 0
-  for finding in findings {
-    if finding.outcome is :planned(_, panels, _) {
-      given += panels.size
-      slabs += finding.stack.last - finding.stack.first + 1
-    }
-  }
-
+fn plan_title(name: Str, plan: [Share], order: Order, columns: Int) -> Text {
+  slabs = plan.sum(share => share.stack.last - share.stack.first + 1)
   unit = if order.is_mirrored { "pairs" } else { "panels" }
-  source = if given == 0 { "" } else { " from {slabs.with_noun("slab", "slabs")}" }
-  if given == order.quantity { return "{name}: {given} {unit}{source}" }
-
-  amount = if given == 0 { "none of {order.quantity}" } else { shortfall(given, order) }
+  source = if slabs == 0 { "" } else { " from {slabs.with_noun("slab", "slabs")}" }
+  amount = shortfall(plan, order) else return "{name}: {order.quantity} {unit}{source}"
   room = max(columns - ": {amount}…".char_count(), 0)
   "{tui.truncate(name, room)}: {amount} {unit}{source}"
 }
