@@ -1,8 +1,8 @@
 // The state of the interface, and what the salesperson can do to it.
-import ./block_table { BlockTable, column_needs_of }
+import ./block_table { BlockTable }
 import ./form { Field, Form }
 import ./gallery { Position }
-import ./listing { Match, is_listing, listed_plan, lists, matches_for, promised_by }
+import ./listing { Match, is_listing, listed_plan, lists, promised_by }
 import ./open_block { OpenBlock, is_opened, is_safe_to_cut, open_block }
 import ./plan_survey { each_panel_is_shown, panels_shown }
 import ./stock { Block }
@@ -30,8 +30,7 @@ pub type App {
   claim every method except [restock, refresh] { @blocks == old @blocks }
 
   // The list is never left over from an earlier order, or an earlier stock.
-  claim @list.matches == matches_for(@blocks.value, @form.order())
-  claim @list.column_needs == column_needs_of(@blocks.value, @list.matches, @form.order())
+  claim @list.value == BlockTable.new(@blocks.value, @form.order())
 
   // It follows the rules, for the order that's in the form.
   claim is_listing(@list.matches, @blocks.value, @form.order())

@@ -9,18 +9,30 @@ import ./wording
 
 const short = Style { color: :yellow }
 
-// The list's rows, for one stock and one order. Its columns are sized for all of them, and not just
-// those in view. That would be too slow for every frame, so what they need is kept with the rows.
-pub data BlockTable { matches: List<Match>, column_needs: ColumnNeeds }
+// The list, for one stock and one order. Its heading and its columns' widths depend on every row,
+// and not just those in view. That's too slow for each frame, so they're worked out once.
+pub type BlockTable { pub readonly matches: List<Match>, heading: Text, column_needs: ColumnNeeds }
 
 pub fn BlockTable.new(blocks: [Block], order: Order?) -> BlockTable {
+  claim result.matches == matches_for(blocks, order)
+
   matches = matches_for(blocks, order)
-  BlockTable { column_needs: column_needs_of(blocks, matches, order), matches }
+  BlockTable {
+    heading: heading_of(blocks, matches, order),
+    column_needs: column_needs_of(blocks, matches, order),
+    matches,
+  }
+}
+
+fn heading_of(blocks: [Block], matches: [Match], order: Order?) -> Text {
+  in_stock = blocks.size.with_noun("block", "blocks")
+  wanted = order else return "In stock: {in_stock}"
+  "Suitable: {matches.count(found => not found.falls_short(wanted))} of {in_stock}"
 }
 
 // `blocks` and `order` are those that it was made for.
 pub fn BlockTable.show(self, edit selected: Size, blocks: [Block], order: Order?) {
-  ui.panel(@heading(blocks, order), height: :fill, padding: (1, 0), () => {
+  ui.panel(@heading, height: :fill, padding: (1, 0), () => {
     if blocks.is_empty() { return ui.text("The stock file has no slabs.") }
     if @matches.is_empty() {
       return ui.text("No block can fill this order. Try a smaller size, or other veins.")
@@ -28,12 +40,6 @@ pub fn BlockTable.show(self, edit selected: Size, blocks: [Block], order: Order?
 
     ui.with_size((columns, rows) => @show_rows(edit selected, blocks, order, columns, rows))
   })
-}
-
-fn BlockTable.heading(self, blocks: [Block], order: Order?) -> Text {
-  in_stock = blocks.size.with_noun("block", "blocks")
-  wanted = order else return "In stock: {in_stock}"
-  "Suitable: {@matches.count(found => not found.falls_short(wanted))} of {in_stock}"
 }
 
 fn BlockTable.show_rows(
@@ -127,7 +133,7 @@ fn Column.title(self, order: Order?) -> Text {
 }
 
 // A column of no width is left out.
-pub data Widths { name: Int, stone: Int = 0, slabs: Int = 0, largest: Int = 0, answer: Int }
+data Widths { name: Int, stone: Int = 0, slabs: Int = 0, largest: Int = 0, answer: Int }
 
 fn Widths.of_column(self, column: Column) -> Int {
   match column {
@@ -141,14 +147,14 @@ fn Widths.of_column(self, column: Column) -> Int {
 
 // An answer needs `wanted.answer` to keep its slabs on one line, and can wrap down to
 // `least_answer`.
-pub data ColumnNeeds { wanted: Widths, least_answer: Int }
+data ColumnNeeds { wanted: Widths, least_answer: Int }
 
 const widest_stone = 20
 
 // A column that's cut keeps room for its title.
 const narrowest_cut = 5
 
-pub fn column_needs_of(blocks: [Block], matches: [Match], order: Order?) -> ColumnNeeds {
+fn column_needs_of(blocks: [Block], matches: [Match], order: Order?) -> ColumnNeeds {
   var wanted = Widths {
     name: Column.name.title(order).size,
     stone: Column.stone.title(order).size,
