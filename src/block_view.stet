@@ -46,16 +46,10 @@ pub fn show(edit position: Position, block: Block, open: OpenBlock, order: Order
     title = wording.block_title(block, open, order, width - around_title)
     ui.panel(title, height: :fill, padding: (1, 0), () => {
       shows_pairs = order?.is_mirrored else false
-      ui.with_size(
-        (columns, rows) => gallery.show(
-          edit position,
-          block,
-          open.findings,
-          shows_pairs,
-          columns,
-          rows,
-        )
-      )
+      ui.with_size((columns, rows) => {
+        gallery.show(edit position, block, open.findings, shows_pairs, columns, rows)
+      })
+
       legend()
     })
   })
