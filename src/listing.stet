@@ -164,6 +164,7 @@ pub proof fn no_block_is_wrongly_short(
   require can_cut_batches(batches, blocks[at], order), panels_in(batches) >= order.quantity
   claim any found in matches { found.block == at and promised_by(found) == order.quantity }
 
+  // The block's plan is as good as these batches, and gives no more than was ordered.
   prove every found in matches {
     if found.block == at { promised_by(found) == order.quantity }
   }

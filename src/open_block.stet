@@ -46,6 +46,7 @@ pub fn open_block(blocks: [Block], matches: [Match], block: Size, order: Order?)
   claim result.block == block
     and is_opened(result.findings, blocks[block], order, listed_plan(matches, block))
   claim every finding in result.findings { is_safe_to_cut(finding, blocks[block], order) } by {
+    // This follows from the claim above.
     an_open_block_is_safe_to_cut(result.findings, blocks[block], order, listed_plan(matches, block))
   }
 
